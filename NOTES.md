@@ -1,0 +1,20 @@
+# Notes
+
+## Open questions about the spec
+- How full is "full"? The spec doesn't say. A table is full when nine slots in ten are taken, since
+  each step beyond that slows it sharply for little gain. A table with a slot for every possible key
+  fills completely.
+- Does the memory limit cover the moment of growing? It's taken to, since that's when a small laptop
+  would run out. It counts the table, and not the set's own record of about 150 bytes.
+- Does inserting a key again replace its value? It doesn't, since a search wants the first move that
+  reached a position. `put` replaces it.
+
+## Rules that must always hold
+1. The set says that it has a key exactly when I put that key in and haven't taken it out.
+2. A listing gives me back each of my keys once, and nothing else, however often the table grew.
+3. A key keeps the value that I gave it, whatever happens to other keys.
+4. The table never takes more memory than I allowed, even while it grows.
+5. A key that fits the widths is refused only when the set holds as many as it said it could, and a
+   refusal changes nothing.
+6. A slot costs the part of the key that its position doesn't imply, the value and two bits. There's
+   no padding.
