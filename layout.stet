@@ -1,0 +1,95 @@
+// The arithmetic of a table: how many slots fit in some memory, and how a key is split between a
+// slot's position and its contents.
+import ./bit_array { Width, mask }
+import ./scramble { KeyBits, scramble, unscramble }
+
+// Slots come in blocks of 64, so that a block takes one word for each bit of a slot.
+pub type Blocks = Int where 1 <= it <= 1 << 52
+
+pub type Layout {
+  pub readonly key_bits: KeyBits,
+  pub readonly value_bits: Width,
+  pub readonly blocks: Blocks,
+  // How many bits of a key its position doesn't imply.
+  pub readonly remainder_bits: Int where 0 <= it <= 58,
+}
+
+pub fn Layout.new(key_bits: KeyBits, value_bits: Width, blocks: Blocks) -> Layout {
+  position_bits = 6 + (u64(blocks).bit_width() - 1)
+  Layout { key_bits, value_bits, blocks, remainder_bits: max(key_bits - position_bits, 0) }
+}
+
+// Returns the layout that holds the most keys in `max_bytes`, or none if not even one block fits.
+pub fn largest_within(key_bits: KeyBits, value_bits: Width, max_bytes: Size) -> Layout? {
+  var layout = Layout(key_bits, value_bits, 1)
+  if layout.bytes() > max_bytes { return none }
+
+  // Each doubling makes the slots a bit narrower. In between, their width stays the same.
+  while not layout.has_slot_for_every_key() {
+    doubled = Layout(key_bits, value_bits, 2 * layout.blocks)
+    if doubled.bytes() > max_bytes {
+      return Layout(key_bits, value_bits, max_bytes / layout.block_bytes())
+    }
+
+    layout = doubled
+  }
+
+  layout
+}
+
+pub inline fn Layout.slots(self) -> Int { 64 * @blocks }
+
+// The width of what a slot holds, without its two bookkeeping bits.
+pub inline fn Layout.entry_bits(self) -> Int { @remainder_bits + @value_bits }
+
+fn Layout.block_bytes(self) -> Int { 8 * (@entry_bits() + 2) }
+
+pub fn Layout.bytes(self) -> Int { @blocks * @block_bytes() }
+
+// If so, no two keys share a home, and each is always in its own.
+pub inline fn Layout.has_slot_for_every_key(self) -> Bool { @remainder_bits == 0 }
+
+// How many keys the table may hold. A search ends at an empty slot, so a tenth are kept empty.
+pub fn Layout.capacity(self) -> Int {
+  if @has_slot_for_every_key() { 1 << @key_bits } else { @slots() * 9 / 10 }
+}
+
+// A scrambled key in two parts. Its home is the slot that it would have in an empty table, and the
+// remainder tells it from the other keys with that home.
+pub data Address { home: Int, remainder: u64 }
+
+pub inline fn Layout.address_of(self, key: u64) -> Address {
+  @split(scramble(key, @key_bits) <<% (64 - @key_bits))
+}
+
+pub inline fn Layout.key_at(self, address: Address) -> u64 {
+  unscramble(@join(address) >> (64 - @key_bits), @key_bits)
+}
+
+// Takes a hash in the top bits of a word as a fraction, and multiplies it by the number of slots.
+// The whole part is the home, and the first bits after the point are the remainder. When the number
+// of slots is a power of two, that simply cuts the hash in two. Every layout puts hashes in the
+// same order.
+pub inline fn Layout.split(self, hash: u64) -> Address {
+  slots = u64(@slots())
+  Address {
+    home: Int(hash.mul_high(slots)),
+    remainder: ((hash *% slots) >> 1) >> (63 - @remainder_bits),
+  }
+}
+
+// Undoes `split`.
+pub inline fn Layout.join(self, address: Address) -> u64 {
+  slots = u64(@slots())
+  fraction = (address.remainder <<% 1) <<% (63 - @remainder_bits)
+  if slots.is_power_of_two() {
+    position_bits = slots.trailing_zeros()
+    return (u64(address.home) <<% (64 - position_bits)) | (fraction >> position_bits)
+  }
+
+  // The fraction lost its last bits, so this quotient is short by less than the gap between two
+  // hashes. Rounding it up finds the hash.
+  (quotient, rest) = u64(address.home).div_wide(fraction, slots)
+  unused = mask(64 - @key_bits)
+  (quotient + u64(Int(rest > 0)) + unused) & ~unused
+}
