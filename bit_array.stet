@@ -1,7 +1,7 @@
 // Treats a slice of words as one long row of bits. Bit 0 is the lowest bit of the first word.
 //
-// A field may cross from one word into the next. To handle that without a branch, `read`, `write`
-// and `move` always touch the following word too, so the slice needs a word after the last field.
+// A field may cross from one word into the next. To handle that without a branch, reads and writes
+// of fields always touch the following word too, so the slice needs a word after the last field.
 
 pub type Width = Int where 0 <= it <= 64
 
@@ -40,28 +40,29 @@ pub inline fn write_field(edit words: [u64], at: Int, width: Width, value: u64) 
 
 // Copies `count` bits from one position to another. The two ranges may overlap.
 pub fn move(edit words: [u64], source: Int, target: Int, count: Int) {
-  require count >= 0
+  require count >= 1
 
-  // The target is cut into a head, some whole words and a tail.
-  head_size = min(count, -target & 63)
-  whole_words = (count - head_size) >> 6
-  tail_size = (count - head_size) & 63
+  // The target's first and last words, which may be the same one, can be only partly written.
+  first = target >> 6
+  last = (target + count - 1) >> 6
+  head_size = min(count, 64 - (target & 63))
+  tail_size = min(count, ((target + count - 1) & 63) + 1)
   head = read_field(words, source, head_size)
   tail = read_field(words, source + count - tail_size, tail_size)
 
-  first = (target + head_size) >> 6
-  if target > source {
-    for i in reverse 0..whole_words {
-      words[first + i] = word_at(words, source + head_size + 64 * i)
-    }
+  distance = target - source
+  if distance > 0 {
+    for i in reverse first + 1..last { words[i] = word_at(words, 64 * i - distance) }
   } else {
-    for i in 0..whole_words {
-      words[first + i] = word_at(words, source + head_size + 64 * i)
-    }
+    for i in first + 1..last { words[i] = word_at(words, 64 * i - distance) }
   }
 
-  write_field(edit words, target, head_size, head)
-  write_field(edit words, target + count - tail_size, tail_size, tail)
+  write_in_word(edit words[first], target & 63, head_size, head)
+  write_in_word(edit words[last], (target + count - tail_size) & 63, tail_size, tail)
+}
+
+inline fn write_in_word(edit word: u64, offset: Int, width: Width, value: u64) {
+  word = (word & ~(mask(width) <<% offset)) | (value <<% offset)
 }
 
 // Returns the position of the first set bit at or after `start`. There has to be one.

@@ -47,11 +47,17 @@ fn check_move(seed: u64, source: Int, target: Int, count: Int) {
 type Position = Int where 0 <= it < 192
 
 test "a move copies just its range" (seed: u64, source: Position, target: Position, count: u8) {
-  check_move(seed, source, target, count)
+  check_move(seed, source, target, Int(count) + 1)
 }
 
 test "a move works at the edges of words" {
-  check_move(1, each(0, 1, 63, 64, 65), each(0, 1, 63, 64, 65, 186), each(0, 1, 63, 64, 128, 200))
+  check_move(1, each(0, 1, 63, 64, 65), each(0, 1, 63, 64, 65, 186), each(1, 63, 64, 65, 128, 200))
+}
+
+test "a move needs only one word after its range" {
+  var words: [u64; 2] = [1 << 63, 0]
+  move(edit words, 1, 0, 63)
+  expect words == [3 << 62, 0]
 }
 
 test "searches find each set bit" (words: [u64; 4]) {

@@ -1,0 +1,135 @@
+import random
+
+test "a key is found with its first value, until put replaces it" {
+  var moves = ExactSet(key_bits: 36, value_bits: 5, max_bytes: 4096)
+  expect moves.insert(0x8_7654_3210, 7) and not moves.insert(0x8_7654_3210, 9)
+  expect moves.get(0x8_7654_3210) == 7 and not moves.has(0x8_7654_3211)
+  moves.put(0x8_7654_3210, 31)
+  expect moves.get(0x8_7654_3210) == 31 and moves.size() == 1
+}
+
+test "the smallest and largest keys and values are ordinary ones" {
+  var set = ExactSet(64, 64, 1000)
+  expect not set.has(0)
+  set.insert(0, u64.max_value())
+  set.insert(u64.max_value(), 0)
+  expect set.get(0) == u64.max_value() and set.get(u64.max_value()) == 0
+}
+
+test "a key or a value that's too wide is refused, and isn't cut to fit" {
+  var set = ExactSet(20, 3, 1000)
+  set.insert(5, 1)
+  expect set.insert((1 << 20) + 5) fails :key_too_wide
+  expect set.insert(6, 8) fails :value_too_wide
+  expect set.put(5, 8) fails :value_too_wide
+  expect not set.has((1 << 20) + 5) and set.get(5) == 1 and set.size() == 1
+}
+
+test "a limit that's too low says what would do" {
+  expect ExactSet(64, 4, 511) fails TooLittleMemory { max_bytes: 511, needed_bytes: 512 }
+  expect ExactSet(64, 4, 512).max_keys() == 57
+}
+
+test "a full set refuses a new key and is unchanged, but still takes one that it has" {
+  var set = ExactSet(40, 4, 3000)
+  for key in 0..set.max_keys() { expect set.insert(u64(key), 3) }
+  before = copy set
+  expect set.insert(1 << 39) fails :full
+  expect set.put(1 << 39, 1) fails :full
+  expect not set.insert(0)
+  expect set == before
+  set.put(0, 15)
+  expect set.get(0) == 15
+}
+
+test "with enough memory, a set holds every key of its width" {
+  key_bits = each(1, 5, 6, 7, 10)
+  var set = ExactSet(key_bits, each(0, 2), 1000)
+  expect set.max_keys() == 1 << key_bits
+  for key in 0..1 << key_bits { expect not set.has(u64(key)) and set.insert(u64(key)) }
+  for key in 0..1 << key_bits { expect set.has(u64(key)) and not set.insert(u64(key)) }
+}
+
+// The plain version is a Map. Only the number of keys that fit is taken from the real set.
+type Pair { set: ExactSet, model: Map<u64, u64>, max_bytes: Size, max_keys: Int }
+
+fn Pair.new(key_bits: KeyBits, value_bits: ValueBits, max_bytes: Size) -> Pair {
+  set = ExactSet(key_bits, value_bits, max_bytes)
+  Pair { max_keys: set.max_keys(), set, model: Map(), max_bytes }
+}
+
+type Call = insert | put | get
+
+fn Pair.call(edit self, call: Call, key: u64, value: u64) {
+  is_new = not @model.has(key)
+  is_refused = is_new and @model.size == @max_keys
+  match call {
+    :insert if is_refused => expect @set.insert(key, value) fails :full
+    :put if is_refused => expect @set.put(key, value) fails :full
+    :insert => {
+      expect @set.insert(key, value) == is_new
+      if is_new { @model[key] = value }
+    }
+    :put => {
+      @set.put(key, value)
+      @model[key] = value
+    }
+    :get => {}
+  }
+
+  expect @set.get(key) == @model.get(key) and @set.has(key) == @model.has(key)
+  expect @set.size() == @model.size and @set.bytes() <= @max_bytes
+}
+
+fn Pair.compare_all(self) {
+  for key, value in @model { expect @set.get(key) == value }
+}
+
+// Random keys seldom make long runs or reach the table's ends, so most of these are chosen by hash.
+type Crowd = anywhere | at_start | at_end | in_middle | in_a_few_places | round_hashes
+
+fn Crowd.key(self, key_bits: KeyBits, edit rng: random.Rng) -> u64 {
+  near = u64(rng.below(1000)) & mask(key_bits)
+  hash = match self {
+    :anywhere => rng.next()
+    :at_start => near
+    :at_end => ~near
+    :in_middle => (mask(key_bits) >> 1) -% 500 +% near
+    :in_a_few_places => (mask(key_bits) / 7) *% u64(rng.below(8)) +% near % 50
+    // These mostly have a remainder of 0, as an empty slot does.
+    :round_hashes => near <<% max(key_bits - 9, 0)
+  }
+
+  scramble.unscramble(hash & mask(key_bits), key_bits)
+}
+
+// Makes random calls on both versions, with keys from two crowds.
+fn exercise(key_bits: KeyBits, value_bits: ValueBits, max_bytes: Size, crowds: [Crowd], seed: u64) {
+  var pair = Pair(key_bits, value_bits, max_bytes), rng = random.new(seed)
+  keys = List.filled_by(pair.max_keys * 3 / 2, i => crowds[i % crowds.size].key(key_bits, edit rng))
+  for _ in 0..4 {
+    for _ in 0..pair.max_keys {
+      call = Call.all[rng.below(Call.all.size)]
+      pair.call(call, keys[rng.below(keys.size)], rng.next() & mask(value_bits))
+    }
+
+    pair.compare_all()
+  }
+}
+
+type SpareBytes = Int where 0 <= it <= 1500
+
+test "it agrees with a Map" (
+  key_bits: KeyBits,
+  value_bits: ValueBits,
+  spare: SpareBytes,
+  crowds: [Crowd; 2],
+  seed: u64,
+) {
+  exercise(key_bits, value_bits, 8 * (key_bits + value_bits + 1) + spare, crowds, seed)
+}
+
+test "it agrees with a Map on each kind of crowded keys" {
+  (key_bits, value_bits, max_bytes) = each((9, 0, 100), (13, 3, 600), (64, 9, 2600))
+  exercise(key_bits, value_bits, max_bytes, [each(Crowd.all)], 1)
+}

@@ -1,0 +1,149 @@
+// Cleary's table. Its words hold three rows of bits, each with an item for every slot:
+//
+//     entries   a key's remainder and then its value
+//     starts    one bit: this entry is the first of its run (Cleary's "change" bit)
+//     homes     one bit: some key has this slot as its home (Cleary's "virgin" bit)
+//
+// A *run* is the entries that share a home, and a *cluster* is the entries between two empty slots.
+// Entries are sorted by home and then by remainder, and each is in the same cluster as its home,
+// on either side of it. So a cluster has as many starts as homes, and they pair up in order. That's
+// how an entry's home is known without being stored.
+//
+// An empty slot is all zeros. It needs no bit of its own, since runs are sorted: a remainder of 0
+// can only be the first of its run, and that has its start bit set.
+import ./bit_array { is_set, mask, move, nth_set_before, read_field, set, write_field }
+import ./layout { Address, Layout }
+
+pub type Table { pub readonly layout: Layout, pub readonly size: Int, words: List<u64> }
+
+pub fn Table.new(layout: Layout) -> Table {
+  Table { layout, size: 0, words: List.filled(layout.bytes() / 8, u64(0)) }
+}
+
+pub fn Table.bytes(self) -> Int { 8 * @words.size }
+
+// The positions, in bits, at which the second and third rows begin.
+inline fn Table.starts(self) -> Int { @layout.slots() * @layout.entry_bits() }
+inline fn Table.homes(self) -> Int { @starts() + @layout.slots() }
+
+inline fn Table.is_start(self, slot: Int) -> Bool { is_set(@words, @starts() + slot) }
+inline fn Table.is_home(self, slot: Int) -> Bool { is_set(@words, @homes() + slot) }
+
+inline fn Table.remainder(self, slot: Int) -> u64 {
+  read_field(@words, slot * @layout.entry_bits(), @layout.remainder_bits)
+}
+
+pub inline fn Table.value(self, slot: Int) -> u64 {
+  read_field(@words, slot * @layout.entry_bits() + @layout.remainder_bits, @layout.value_bits)
+}
+
+pub inline fn Table.set_value(edit self, slot: Int, value: u64) {
+  at = slot * @layout.entry_bits() + @layout.remainder_bits
+  write_field(edit @words, at, @layout.value_bits, value)
+}
+
+inline fn Table.set_entry(edit self, slot: Int, remainder: u64, value: u64, is_start: Bool) {
+  write_field(edit @words, slot * @layout.entry_bits(), @layout.remainder_bits, remainder)
+  @set_value(slot, value)
+  set(edit @words, @starts() + slot, is_start)
+}
+
+inline fn Table.is_vacant(self, slot: Int) -> Bool { not @is_start(slot) and @remainder(slot) == 0 }
+
+// Returns the first empty slot at or after `home`, or else the table's end, and the number of homes
+// from `home` up to there.
+inline fn Table.cluster_end(self, home: Int) -> (Int, Int) {
+  var ahead = ~mask(home & 63), runs = 0
+  for block in home >> 6..@layout.blocks {
+    homes = @words[(@homes() >> 6) + block] & ahead
+
+    // An empty slot has neither bit. That rules out most others without reading their entries.
+    var candidates = ahead & ~homes & ~@words[(@starts() >> 6) + block]
+    while candidates != 0 {
+      slot = 64 * block + candidates.trailing_zeros()
+      if @remainder(slot) == 0 { return (slot, runs + (homes & mask(slot & 63)).count_ones()) }
+      candidates &= candidates - 1
+    }
+
+    runs += homes.count_ones()
+    ahead = u64.max_value()
+  }
+
+  (@layout.slots(), runs)
+}
+
+// Returns the slot at which a home's run starts, or would start, and the end of its cluster.
+inline fn Table.run_of(self, home: Int) -> (Int, Int) {
+  (end, runs) = @cluster_end(home)
+  if runs == 0 { return (end, end) }
+  (nth_set_before(@words, @starts() + end, runs) - @starts(), end)
+}
+
+// Where a key is. If it's absent, it belongs just before the entry in `slot`.
+pub data Place { slot: Int, is_found: Bool, is_first: Bool, cluster_end: Int }
+
+pub inline fn Table.place_of(self, address: Address) -> Place {
+  // Such a table can be one cluster from end to end, and nothing in it is ever moved.
+  if @layout.has_slot_for_every_key() {
+    slot = address.home
+    return Place { slot, is_found: @is_home(slot), is_first: true, cluster_end: slot }
+  }
+
+  (first, cluster_end) = @run_of(address.home)
+  var slot = first, is_found = false
+  if @is_home(address.home) {
+    loop {
+      remainder = @remainder(slot)
+      if remainder >= address.remainder {
+        is_found = remainder == address.remainder
+        break
+      }
+
+      slot += 1
+      if slot == cluster_end or @is_start(slot) { break }
+    }
+  }
+
+  Place { slot, is_found, is_first: slot == first, cluster_end }
+}
+
+// Returns the slot that holds a key.
+pub inline fn Table.find(self, address: Address) -> Int? {
+  if not @is_home(address.home) { return none }
+  place = @place_of(address)
+  if place.is_found { place.slot } else { none }
+}
+
+// Adds a key at the place that `place_of` gave for it.
+pub inline fn Table.insert(edit self, address: Address, place: Place, value: u64) {
+  require not place.is_found, @size < @layout.capacity()
+
+  slot = @open_slot(place)
+  @set_entry(slot, address.remainder, value, place.is_first)
+  if place.is_first & @is_home(address.home) { set(edit @words, @starts() + slot + 1, false) }
+  set(edit @words, @homes() + address.home, true)
+  @size += 1
+}
+
+// Moves entries aside, and returns the slot that this frees. They move up, unless the cluster has
+// reached the table's end.
+inline fn Table.open_slot(edit self, place: Place) -> Int {
+  if place.cluster_end < @layout.slots() {
+    @move_entries(place.slot, place.slot + 1, place.cluster_end - place.slot)
+    return place.slot
+  }
+
+  var vacant = place.slot - 1
+  while not @is_vacant(vacant) { vacant -= 1 }
+  @move_entries(vacant + 1, vacant, place.slot - 1 - vacant)
+  place.slot - 1
+}
+
+// Start bits go with their entries, while home bits stay with their slots.
+inline fn Table.move_entries(edit self, source: Int, target: Int, count: Int) {
+  if count == 0 { return }
+  width = @layout.entry_bits()
+  starts = @starts()
+  move(edit @words, source * width, target * width, count * width)
+  move(edit @words, starts + source, starts + target, count)
+}
