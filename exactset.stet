@@ -88,3 +88,10 @@ inline fn ExactSet.add(edit self, key: u64, value: u64) -> Int? fails Refusal {
   @table.insert(address, place, value)
   none
 }
+
+// Removes a key and returns its value, or returns none if the set didn't have it. The room is free
+// for any other key.
+pub fn ExactSet.remove(edit self, key: u64) -> ignorable u64? {
+  if key > mask(@table.layout.key_bits) { return none }
+  @table.remove(@table.layout.address_of(key))
+}

@@ -22,6 +22,7 @@ test "a key or a value that's too wide is refused, and isn't cut to fit" {
   expect set.insert((1 << 20) + 5) fails :key_too_wide
   expect set.insert(6, 8) fails :value_too_wide
   expect set.put(5, 8) fails :value_too_wide
+  expect set.remove((1 << 20) + 5) is none
   expect not set.has((1 << 20) + 5) and set.get(5) == 1 and set.size() == 1
 }
 
@@ -42,12 +43,21 @@ test "a full set refuses a new key and is unchanged, but still takes one that it
   expect set.get(0) == 15
 }
 
+test "removing a key from a full set makes room for one other" {
+  var set = ExactSet(40, 4, 3000)
+  for key in 0..set.max_keys() { set.insert(u64(key), u64(key % 16)) }
+  expect set.remove(21) == 5 and set.remove(21) is none and not set.has(21)
+  expect set.insert(1 << 39)
+  expect set.insert(21) fails :full
+}
+
 test "with enough memory, a set holds every key of its width" {
   key_bits = each(1, 5, 6, 7, 10)
   var set = ExactSet(key_bits, each(0, 2), 1000)
   expect set.max_keys() == 1 << key_bits
   for key in 0..1 << key_bits { expect not set.has(u64(key)) and set.insert(u64(key)) }
   for key in 0..1 << key_bits { expect set.has(u64(key)) and not set.insert(u64(key)) }
+  for key in 0..1 << key_bits { expect set.remove(u64(key)) == 0 and not set.has(u64(key)) }
 }
 
 // The plain version is a Map. Only the number of keys that fit is taken from the real set.
@@ -58,7 +68,7 @@ fn Pair.new(key_bits: KeyBits, value_bits: ValueBits, max_bytes: Size) -> Pair {
   Pair { max_keys: set.max_keys(), set, model: Map(), max_bytes }
 }
 
-type Call = insert | put | get
+type Call = insert | put | get | remove
 
 fn Pair.call(edit self, call: Call, key: u64, value: u64) {
   is_new = not @model.has(key)
@@ -75,6 +85,7 @@ fn Pair.call(edit self, call: Call, key: u64, value: u64) {
       @model[key] = value
     }
     :get => {}
+    :remove => expect @set.remove(key) == @model.swap_remove(key)
   }
 
   expect @set.get(key) == @model.get(key) and @set.has(key) == @model.has(key)
@@ -106,7 +117,7 @@ fn Crowd.key(self, key_bits: KeyBits, edit rng: random.Rng) -> u64 {
 // Makes random calls on both versions, with keys from two crowds.
 fn exercise(key_bits: KeyBits, value_bits: ValueBits, max_bytes: Size, crowds: [Crowd], seed: u64) {
   var pair = Pair(key_bits, value_bits, max_bytes), rng = random.new(seed)
-  keys = List.filled_by(pair.max_keys * 3 / 2, i => crowds[i % crowds.size].key(key_bits, edit rng))
+  keys = List.filled_by(2 * pair.max_keys, i => crowds[i % crowds.size].key(key_bits, edit rng))
   for _ in 0..4 {
     for _ in 0..pair.max_keys {
       call = Call.all[rng.below(Call.all.size)]
@@ -115,6 +126,9 @@ fn exercise(key_bits: KeyBits, value_bits: ValueBits, max_bytes: Size, crowds: [
 
     pair.compare_all()
   }
+
+  for key in keys { pair.call(:remove, key, 0) }
+  expect pair.set == ExactSet(key_bits, value_bits, max_bytes)
 }
 
 type SpareBytes = Int where 0 <= it <= 1500

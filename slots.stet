@@ -11,7 +11,9 @@
 //
 // An empty slot is all zeros. It needs no bit of its own, since runs are sorted: a remainder of 0
 // can only be the first of its run, and that has its start bit set.
-import ./bit_array { is_set, mask, move, nth_set_before, read_field, set, write_field }
+import ./bit_array {
+  is_set, mask, move, next_set, nth_set_before, previous_set, read_field, set, write_field,
+}
 import ./layout { Address, Layout }
 
 pub type Table { pub readonly layout: Layout, pub readonly size: Int, words: List<u64> }
@@ -72,39 +74,49 @@ inline fn Table.cluster_end(self, home: Int) -> (Int, Int) {
   (@layout.slots(), runs)
 }
 
-// Returns the slot at which a home's run starts, or would start, and the end of its cluster.
-inline fn Table.run_of(self, home: Int) -> (Int, Int) {
-  (end, runs) = @cluster_end(home)
-  if runs == 0 { return (end, end) }
-  (nth_set_before(@words, @starts() + end, runs) - @starts(), end)
+// Where a key is. If it's absent, it belongs just before the entry in `slot`.
+pub data Place {
+  slot: Int,
+  is_found: Bool,
+  run_start: Int,
+  cluster_end: Int,
+  // How many runs there are from `run_start` to `cluster_end`.
+  runs: Int,
 }
 
-// Where a key is. If it's absent, it belongs just before the entry in `slot`.
-pub data Place { slot: Int, is_found: Bool, is_first: Bool, cluster_end: Int }
+// Returns the place at which a home's run starts, or would start.
+inline fn Table.run_of(self, home: Int) -> Place {
+  // Such a table can be one cluster from end to end, but each slot is as good as a cluster by
+  // itself.
+  if @layout.has_slot_for_every_key() {
+    runs = Int(@is_home(home))
+    return Place { slot: home, is_found: false, run_start: home, cluster_end: home + runs, runs }
+  }
+
+  (cluster_end, runs) = @cluster_end(home)
+  slot = if runs == 0 {
+    cluster_end
+  } else {
+    nth_set_before(@words, @starts() + cluster_end, runs) - @starts()
+  }
+
+  Place { slot, is_found: false, run_start: slot, cluster_end, runs }
+}
 
 pub inline fn Table.place_of(self, address: Address) -> Place {
-  // Such a table can be one cluster from end to end, and nothing in it is ever moved.
-  if @layout.has_slot_for_every_key() {
-    slot = address.home
-    return Place { slot, is_found: @is_home(slot), is_first: true, cluster_end: slot }
-  }
+  var place = @run_of(address.home)
+  if not @is_home(address.home) { return place }
 
-  (first, cluster_end) = @run_of(address.home)
-  var slot = first, is_found = false
-  if @is_home(address.home) {
-    loop {
-      remainder = @remainder(slot)
-      if remainder >= address.remainder {
-        is_found = remainder == address.remainder
-        break
-      }
-
-      slot += 1
-      if slot == cluster_end or @is_start(slot) { break }
+  loop {
+    remainder = @remainder(place.slot)
+    if remainder >= address.remainder {
+      place.is_found = remainder == address.remainder
+      return place
     }
-  }
 
-  Place { slot, is_found, is_first: slot == first, cluster_end }
+    place.slot += 1
+    if place.slot == place.cluster_end or @is_start(place.slot) { return place }
+  }
 }
 
 // Returns the slot that holds a key.
@@ -118,9 +130,10 @@ pub inline fn Table.find(self, address: Address) -> Int? {
 pub inline fn Table.insert(edit self, address: Address, place: Place, value: u64) {
   require not place.is_found, @size < @layout.capacity()
 
+  is_first = place.slot == place.run_start
   slot = @open_slot(place)
-  @set_entry(slot, address.remainder, value, place.is_first)
-  if place.is_first & @is_home(address.home) { set(edit @words, @starts() + slot + 1, false) }
+  @set_entry(slot, address.remainder, value, is_first)
+  if is_first & @is_home(address.home) { set(edit @words, @starts() + slot + 1, false) }
   set(edit @words, @homes() + address.home, true)
   @size += 1
 }
@@ -137,6 +150,63 @@ inline fn Table.open_slot(edit self, place: Place) -> Int {
   while not @is_vacant(vacant) { vacant -= 1 }
   @move_entries(vacant + 1, vacant, place.slot - 1 - vacant)
   place.slot - 1
+}
+
+// Removes a key, and returns its value.
+pub inline fn Table.remove(edit self, address: Address) -> u64? {
+  home = address.home
+  if not @is_home(home) { return none }
+  place = @place_of(address)
+  if not place.is_found { return none }
+
+  slot = place.slot
+  value = @value(slot)
+  is_last = slot + 1 == place.cluster_end or @is_start(slot + 1)
+
+  // The gap mustn't come between an entry and its home, so the entries that it would cut off move
+  // one slot toward their homes. Those are all on one side of it.
+  gap = if home < slot or (home == slot and not is_last) {
+    @last_above_home(home, place)
+  } else {
+    @first_below_home(home, place)
+  }
+
+  if slot == place.run_start {
+    set(edit @words, if is_last { @homes() + home } else { @starts() + slot + 1 }, not is_last)
+  }
+
+  if gap > slot {
+    @move_entries(slot + 1, slot, gap - slot)
+  } else {
+    @move_entries(gap, gap + 1, slot - gap)
+  }
+
+  @set_entry(gap, 0, 0, false)
+  @size -= 1
+  value
+}
+
+// Returns the last slot of this run, or of the following ones if they start above their homes.
+inline fn Table.last_above_home(self, home: Int, place: Place) -> Int {
+  var run_home = home, start = place.slot
+  for _ in 1..place.runs {
+    run_home = next_set(@words, @homes() + run_home + 1) - @homes()
+    start = next_set(@words, @starts() + start + 1) - @starts()
+    if run_home >= start { return start - 1 }
+  }
+
+  place.cluster_end - 1
+}
+
+// Returns the first slot of this run, or of the preceding ones if they end below their homes.
+inline fn Table.first_below_home(self, home: Int, place: Place) -> Int {
+  var slot = home - 1, start = place.run_start
+  while slot >= start {
+    if @is_home(slot) { start = previous_set(@words, @starts() + start) - @starts() }
+    slot -= 1
+  }
+
+  start
 }
 
 // Start bits go with their entries, while home bits stay with their slots.
