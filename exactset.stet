@@ -95,3 +95,18 @@ pub fn ExactSet.remove(edit self, key: u64) -> ignorable u64? {
   if key > mask(@table.layout.key_bits) { return none }
   @table.remove(@table.layout.address_of(key))
 }
+
+pub type Entry = slots.Entry
+pub type Entries = slots.Entries
+
+// Goes through each key and its value, in no particular order, without allocating.
+pub fn ExactSet.entries(self) -> Entries { @table.entries() }
+
+pub type Keys { entries: Entries }
+
+// Goes through each key, in no particular order, without allocating.
+pub fn ExactSet.keys(self) -> Keys { Keys { entries: @entries() } }
+
+pub Keys is Iterator {
+  inline fn next(edit self) -> u64? { @entries.next()?.key }
+}

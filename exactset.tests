@@ -57,7 +57,31 @@ test "with enough memory, a set holds every key of its width" {
   expect set.max_keys() == 1 << key_bits
   for key in 0..1 << key_bits { expect not set.has(u64(key)) and set.insert(u64(key)) }
   for key in 0..1 << key_bits { expect set.has(u64(key)) and not set.insert(u64(key)) }
+  expect set.keys().list().sorted() == List.filled_by(1 << key_bits, key => u64(key))
   for key in 0..1 << key_bits { expect set.remove(u64(key)) == 0 and not set.has(u64(key)) }
+}
+
+test "a listing has the original keys and their values" {
+  var set = ExactSet(64, 2, 5000)
+  expect set.keys().count() == 0
+  set.insert(0, 1)
+  set.insert(u64.max_value(), 2)
+  set.insert(12_345, 3)
+  set.remove(0)
+  expect set.entries().list().sorted_by(entry => entry.key)
+    == [Entry { key: 12_345, value: 3 }, Entry { key: u64.max_value(), value: 2 }]
+}
+
+// Otherwise, copying one set to another would pile the keys up in one part of the second.
+test "the first keys of a listing are spread over all the hashes" {
+  var set = ExactSet(32, 0, 23_000)
+  for key in 0..set.max_keys() { set.insert(u64(key)) }
+  var counts = [0; 4]
+  for key in set.keys().list()[..set.size() / 4] {
+    counts[Int(scramble.scramble(key, 32) >> 30)] += 1
+  }
+
+  expect counts.all(count => count > set.size() / 20)
 }
 
 // The plain version is a Map. Only the number of keys that fit is taken from the real set.
@@ -94,6 +118,8 @@ fn Pair.call(edit self, call: Call, key: u64, value: u64) {
 
 fn Pair.compare_all(self) {
   for key, value in @model { expect @set.get(key) == value }
+  listed = @set.entries().map(entry => (entry.key, entry.value))
+  expect listed.sorted() == @model.map((key, value) => (key, value)).sorted()
 }
 
 // Random keys seldom make long runs or reach the table's ends, so most of these are chosen by hash.

@@ -217,3 +217,67 @@ inline fn Table.move_entries(edit self, source: Int, target: Int, count: Int) {
   move(edit @words, source * width, target * width, count * width)
   move(edit @words, starts + source, starts + target, count)
 }
+
+pub data Entry { key: u64, value: u64 }
+
+// Goes through a table's entries, a block of homes at a time.
+//
+// The blocks aren't taken in order. If they were, a caller that copied the keys to a smaller table
+// would pile them all up at its start, and take quadratic time. Reversing the bits of a counter
+// spreads every part of the listing evenly over the hashes.
+pub type Entries {
+  table: read Table,
+  counter: Int = 0,
+  // The homes in the current block that are still to come.
+  homes: u64 = 0,
+  home: Int = 0,
+  // The slot after the last entry that was returned, and whether it continues that entry's run.
+  slot: Int = 0,
+  is_in_run: Bool = false,
+}
+
+pub fn Table.entries(self) -> Entries { Entries { table: self } }
+
+pub Entries is Iterator {
+  inline fn next(edit self) -> Entry? {
+    if not @is_in_run {
+      if @homes != 0 {
+        @slot = next_set(@table.words, @table.starts() + @slot) - @table.starts()
+      } else if not @enter_next_block() {
+        return none
+      }
+
+      @home = (@home & ~63) + @homes.trailing_zeros()
+      @homes &= @homes - 1
+    }
+
+    slot = @slot
+    @slot += 1
+    @is_in_run = @table.continues_run(@slot)
+    key = @table.layout.key_at(Address { home: @home, remainder: @table.remainder(slot) })
+    Entry { key, value: @table.value(slot) }
+  }
+}
+
+// Goes to the first run of the next block that has any, and returns false if none is left.
+fn Entries.enter_next_block(edit self) -> Bool {
+  blocks = @table.layout.blocks
+  counter_bits = u64(blocks - 1).bit_width()
+  while @counter < 1 << counter_bits {
+    block = Int((u64(@counter).reverse_bits() >> 1) >> (63 - counter_bits))
+    @counter += 1
+    if block >= blocks { continue }
+    @homes = @table.words[(@table.homes() >> 6) + block]
+    if @homes != 0 {
+      @home = 64 * block
+      @slot = @table.run_of(@home + @homes.trailing_zeros()).slot
+      return true
+    }
+  }
+
+  false
+}
+
+inline fn Table.continues_run(self, slot: Int) -> Bool {
+  slot < @layout.slots() and not @is_start(slot) and @remainder(slot) != 0
+}
