@@ -65,6 +65,14 @@ inline fn write_in_word(edit word: u64, offset: Int, width: Width, value: u64) {
   word = (word & ~(mask(width) <<% offset)) | (value <<% offset)
 }
 
+// Clears the bits from `start` up to `end`.
+pub fn clear(edit words: [u64], start: Int, end: Int) {
+  require start <= end, end % 64 == 0
+
+  if start % 64 != 0 { words[start >> 6] &= mask(start & 63) }
+  words[(start + 63) >> 6..end >> 6].fill(0)
+}
+
 // Returns the position of the first set bit at or after `start`. There has to be one.
 pub inline fn next_set(words: [u64], start: Int) -> Int {
   var index = start >> 6, word = words[start >> 6] & ~mask(start & 63)

@@ -60,6 +60,13 @@ test "a move needs only one word after its range" {
   expect words == [3 << 62, 0]
 }
 
+test "clearing stops at the ends of its range" (seed: u64, start: u8) {
+  var words = random_words(seed), model = bools(words)
+  clear(edit words, start, 256)
+  model[start..256].fill(false)
+  expect bools(words) == model
+}
+
 test "searches find each set bit" (words: [u64; 4]) {
   model = bools(words)
   ones = List.filled_by(256, at => at).filter(at => model[at])

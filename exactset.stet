@@ -36,22 +36,27 @@ Refusal is Shown {
   }
 }
 
-pub type ExactSet { table: Table }
+// `largest` is the layout that the table ends with, if it grows as far as `max_bytes` allows.
+pub type ExactSet { table: Table, largest: Layout, max_bytes: Size }
 
-// Makes an empty set whose table never takes more than `max_bytes`.
-pub fn ExactSet.new(key_bits: KeyBits, value_bits: ValueBits, max_bytes: Size) -> ExactSet
-    fails TooLittleMemory {
+// Makes an empty set. Its table starts small and grows as keys arrive, but never takes more than
+// `max_bytes`, even while it's growing. The default is more than any machine has.
+pub fn ExactSet.new(
+  key_bits: KeyBits,
+  value_bits: ValueBits = 0,
+  max_bytes: Size = Size.largest(),
+) -> ExactSet fails TooLittleMemory {
   largest = largest_within(key_bits, value_bits, max_bytes)
     else fail TooLittleMemory { max_bytes, needed_bytes: Layout(key_bits, value_bits, 1).bytes() }
 
-  ExactSet { table: Table(largest) }
+  ExactSet { table: Table(largest.step_for(0)), largest, max_bytes }
 }
 
 // How many keys the set has.
 pub fn ExactSet.size(self) -> Int { @table.size }
 
 // How many keys the set can hold within its limit, whichever keys they are.
-pub fn ExactSet.max_keys(self) -> Int { @table.layout.capacity() }
+pub fn ExactSet.max_keys(self) -> Int { @largest.capacity() }
 
 // How much memory the table takes now.
 pub fn ExactSet.bytes(self) -> Int { @table.bytes() }
@@ -84,9 +89,33 @@ inline fn ExactSet.add(edit self, key: u64, value: u64) -> Int? fails Refusal {
   address = @table.layout.address_of(key)
   place = @table.place_of(address)
   if place.is_found { return place.slot }
-  if @table.size == @max_keys() { fail :full }
-  @table.insert(address, place, value)
+  if @table.size == @table.layout.capacity() {
+    @grow_and_add(key, value)
+  } else {
+    @table.insert(address, place, value)
+  }
+
   none
+}
+
+fn ExactSet.grow_and_add(edit self, key: u64, value: u64) fails Refusal {
+  @reserve(@table.size + 1)
+  address = @table.layout.address_of(key)
+  @table.insert(address, @table.place_of(address), value)
+}
+
+// Grows the table now, so that it holds `count` keys in all without growing again. It fails with
+// `:full` if that's more than `max_keys()`.
+pub fn ExactSet.reserve(edit self, count: Int) fails Refusal {
+  if count <= @table.layout.capacity() { return }
+  if count > @max_keys() { fail :full }
+  larger = @largest.step_for(count)
+
+  // Making a list longer can mean copying it, and holding both copies for a moment. So while the
+  // table is still tiny beside its limit, all the room that it will ever need is set aside. The
+  // system gives that room no real memory until it's written.
+  room = if larger.bytes() >= @max_bytes / 1024 { @largest } else { larger }
+  @table.grow(larger, room.bytes())
 }
 
 // Removes a key and returns its value, or returns none if the set didn't have it. The room is free

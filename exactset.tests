@@ -84,6 +84,30 @@ test "the first keys of a listing are spread over all the hashes" {
   expect counts.all(count => count > set.size() / 20)
 }
 
+test "without a limit, a set starts small and keeps every key as it grows" {
+  var set = ExactSet(64)
+  expect set.bytes() == 480
+  keys = List.filled_by(5000, n => u64(n) << 51)
+  for key in keys { set.insert(key) }
+  expect set.keys().list().sorted() == keys
+
+  // There are 2^13 slots, so each has 51 bits of its key and two more.
+  expect set.bytes() == 8192 * 53 / 8
+}
+
+test "reserve makes room at once, or refuses and changes nothing" {
+  var set = ExactSet(32, 0, 4000)
+  set.insert(7)
+  before = copy set
+  expect set.reserve(set.max_keys() + 1) fails :full
+  set.reserve(-1)
+  expect set == before
+  set.reserve(400)
+  bytes = set.bytes()
+  for key in 0..400 { set.insert(u64(key)) }
+  expect before.bytes() < bytes and set.bytes() == bytes and set.size() == 400
+}
+
 // The plain version is a Map. Only the number of keys that fit is taken from the real set.
 type Pair { set: ExactSet, model: Map<u64, u64>, max_bytes: Size, max_keys: Int }
 
@@ -97,6 +121,7 @@ type Call = insert | put | get | remove
 fn Pair.call(edit self, call: Call, key: u64, value: u64) {
   is_new = not @model.has(key)
   is_refused = is_new and @model.size == @max_keys
+  bytes_before = @set.bytes()
   match call {
     :insert if is_refused => expect @set.insert(key, value) fails :full
     :put if is_refused => expect @set.put(key, value) fails :full
@@ -114,6 +139,7 @@ fn Pair.call(edit self, call: Call, key: u64, value: u64) {
 
   expect @set.get(key) == @model.get(key) and @set.has(key) == @model.has(key)
   expect @set.size() == @model.size and @set.bytes() <= @max_bytes
+  if @set.bytes() != bytes_before { @compare_all() }
 }
 
 fn Pair.compare_all(self) {
@@ -154,7 +180,11 @@ fn exercise(key_bits: KeyBits, value_bits: ValueBits, max_bytes: Size, crowds: [
   }
 
   for key in keys { pair.call(:remove, key, 0) }
-  expect pair.set == ExactSet(key_bits, value_bits, max_bytes)
+
+  // Nothing is left behind, so it's the same as a set of that size that was never used.
+  var unused = ExactSet(key_bits, value_bits, max_bytes)
+  unused.reserve(pair.set.table.layout.capacity())
+  expect pair.set == unused
 }
 
 type SpareBytes = Int where 0 <= it <= 1500
@@ -172,4 +202,22 @@ test "it agrees with a Map" (
 test "it agrees with a Map on each kind of crowded keys" {
   (key_bits, value_bits, max_bytes) = each((9, 0, 100), (13, 3, 600), (64, 9, 2600))
   exercise(key_bits, value_bits, max_bytes, [each(Crowd.all)], 1)
+}
+
+test "a full table of any size can grow straight to any larger one" {
+  key_bits = each(8, 9, 10, 64)
+  value_bits = each(0, 1, 64)
+  crowd = each(Crowd.all)
+  for (blocks, larger_blocks) in [(1, 2), (1, 3), (2, 3), (2, 4), (4, 5), (1, 16), (4, 15)] {
+    var pair = Pair(key_bits, value_bits, Layout(key_bits, value_bits, larger_blocks).bytes())
+    var rng = random.new(blocks)
+    for _ in 0..64 * blocks * 9 / 10 {
+      pair.call(:insert, crowd.key(key_bits, edit rng), rng.next() & mask(value_bits))
+    }
+
+    pair.set.reserve(pair.max_keys)
+    pair.compare_all()
+    for key in pair.model.keys() { pair.call(:remove, key, 0) }
+    pair.compare_all()
+  }
 }

@@ -37,6 +37,19 @@ pub fn largest_within(key_bits: KeyBits, value_bits: Width, max_bytes: Size) -> 
   layout
 }
 
+// Returns the first layout that holds `count` keys, doubling from one block and ending with this
+// one.
+pub fn Layout.step_for(self, count: Int) -> Layout {
+  require count <= @capacity()
+
+  var step = Layout(@key_bits, @value_bits, 1)
+  while step.capacity() < count {
+    step = Layout(@key_bits, @value_bits, min(2 * step.blocks, @blocks))
+  }
+
+  step
+}
+
 pub inline fn Layout.slots(self) -> Int { 64 * @blocks }
 
 // The width of what a slot holds, without its two bookkeeping bits.

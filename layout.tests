@@ -44,6 +44,22 @@ test "no layout that fits has more slots to use" (
   }
 }
 
+test "each step of growth holds more keys, and fits the limit" (
+  key_bits: KeyBits,
+  value_bits: Width,
+  limit: Size,
+) {
+  for max_bytes in [12_345, 1 << 56, max(limit, 1000)] {
+    largest = try largest_within(key_bits, value_bits, max_bytes)
+    var step = largest.step_for(0)
+    while step != largest {
+      next = largest.step_for(step.capacity() + 1)
+      expect step.capacity() < next.capacity() and step.bytes() <= next.bytes() <= max_bytes
+      step = next
+    }
+  }
+}
+
 test "a key comes back from its address" (key_bits: KeyBits, limit: Size, n: u64) {
   for max_bytes in [500, 12_345, 999_999_999, 1 << 56, max(limit, 500)] {
     layout = try largest_within(key_bits, 0, max_bytes)

@@ -11,8 +11,11 @@
 //
 // An empty slot is all zeros. It needs no bit of its own, since runs are sorted: a remainder of 0
 // can only be the first of its run, and that has its start bit set.
+
+part growth
+
 import ./bit_array {
-  is_set, mask, move, next_set, nth_set_before, previous_set, read_field, set, write_field,
+  clear, is_set, mask, move, next_set, nth_set_before, previous_set, read_field, set, write_field,
 }
 import ./layout { Address, Layout }
 
