@@ -4,7 +4,7 @@
 pub module
 
 import ./bit_array { mask }
-import ./layout { largest_within, Layout }
+import ./layout { Address, largest_within, Layout }
 import ./scramble
 import ./slots { Table }
 
@@ -68,7 +68,18 @@ pub fn ExactSet.get(self, key: u64) -> u64? { @table.value(try @slot_of(key)) }
 
 inline fn ExactSet.slot_of(self, key: u64) -> Int? {
   if key > mask(@table.layout.key_bits) { return none }
-  @table.find(@table.layout.address_of(key))
+  @table.find(@address_of(key))
+}
+
+// Says that a call with this key is coming soon. A large table spends most of its time waiting for
+// memory, so prefetching several keys before using them saves time. It never changes an answer.
+pub fn ExactSet.prefetch(self, key: u64) { _ = @address_of(key) }
+
+// Returns where to search for a key, and starts to load that part of the table.
+inline fn ExactSet.address_of(self, key: u64) -> Address {
+  address = @table.layout.address_of(key)
+  @table.prefetch(address.home)
+  address
 }
 
 // Adds a key, and returns whether it's new. A key that's already there keeps the value that it has.
@@ -86,7 +97,7 @@ inline fn ExactSet.add(edit self, key: u64, value: u64) -> Int? fails Refusal {
   if key > mask(@table.layout.key_bits) { fail :key_too_wide }
   if value > mask(@table.layout.value_bits) { fail :value_too_wide }
 
-  address = @table.layout.address_of(key)
+  address = @address_of(key)
   place = @table.place_of(address)
   if place.is_found { return place.slot }
   if @table.size == @table.layout.capacity() {
@@ -100,7 +111,7 @@ inline fn ExactSet.add(edit self, key: u64, value: u64) -> Int? fails Refusal {
 
 fn ExactSet.grow_and_add(edit self, key: u64, value: u64) fails Refusal {
   @reserve(@table.size + 1)
-  address = @table.layout.address_of(key)
+  address = @address_of(key)
   @table.insert(address, @table.place_of(address), value)
 }
 
@@ -122,7 +133,7 @@ pub fn ExactSet.reserve(edit self, count: Int) fails Refusal {
 // for any other key.
 pub fn ExactSet.remove(edit self, key: u64) -> ignorable u64? {
   if key > mask(@table.layout.key_bits) { return none }
-  @table.remove(@table.layout.address_of(key))
+  @table.remove(@address_of(key))
 }
 
 pub type Entry = slots.Entry

@@ -22,6 +22,7 @@ test "a key or a value that's too wide is refused, and isn't cut to fit" {
   expect set.insert((1 << 20) + 5) fails :key_too_wide
   expect set.insert(6, 8) fails :value_too_wide
   expect set.put(5, 8) fails :value_too_wide
+  set.prefetch(u64.max_value())
   expect set.remove((1 << 20) + 5) is none
   expect not set.has((1 << 20) + 5) and set.get(5) == 1 and set.size() == 1
 }
@@ -133,7 +134,7 @@ fn Pair.call(edit self, call: Call, key: u64, value: u64) {
       @set.put(key, value)
       @model[key] = value
     }
-    :get => {}
+    :get => @set.prefetch(key)
     :remove => expect @set.remove(key) == @model.swap_remove(key)
   }
 

@@ -19,6 +19,9 @@ import ./bit_array {
 }
 import ./layout { Address, Layout }
 
+// In a full table, a search usually passes about this many cache lines of entries.
+const prefetched_lines = 6
+
 pub type Table { pub readonly layout: Layout, pub readonly size: Int, words: List<u64> }
 
 pub fn Table.new(layout: Layout) -> Table {
@@ -54,6 +57,15 @@ inline fn Table.set_entry(edit self, slot: Int, remainder: u64, value: u64, is_s
 }
 
 inline fn Table.is_vacant(self, slot: Int) -> Bool { not @is_start(slot) and @remainder(slot) == 0 }
+
+// Starts to load what a search from `home` will probably read. Otherwise it would wait for memory
+// once for each row, and again for each cache line of entries that it passes.
+pub inline fn Table.prefetch(self, home: Int) {
+  @words.prefetch((@homes() + home) >> 6)
+  @words.prefetch((@starts() + home) >> 6)
+  entry = (home * @layout.entry_bits()) >> 6
+  for line in 0..prefetched_lines { @words.prefetch(entry + 8 * line) }
+}
 
 // Returns the first empty slot at or after `home`, or else the table's end, and the number of homes
 // from `home` up to there.

@@ -35,6 +35,11 @@ fn main() -> u8 {
 
   bits = F64(8 * set.bytes()) / F64(keys)
   time("get, present", keys, () => count(keys, n => set.get(nth_key(n)) == u64(n & 3)))
+  time("get, prefetching 8 ahead", keys, () => count(keys, n => {
+    set.prefetch(nth_key(n + 8))
+    set.get(nth_key(n)) == u64(n & 3)
+  }))
+
   time("has, absent", keys, () => count(keys, n => not set.has(nth_key(keys + n))))
   time("list", keys, () => {
     var correct = 0
