@@ -121,12 +121,17 @@ pub fn ExactSet.reserve(edit self, count: Int) fails Refusal {
   if count <= @table.layout.capacity() { return }
   if count > @max_keys() { fail :full }
   larger = @largest.step_for(count)
-
-  // Making a list longer can mean copying it, and holding both copies for a moment. So while the
-  // table is still tiny beside its limit, all the room that it will ever need is set aside. The
-  // system gives that room no real memory until it's written.
-  room = if larger.bytes() >= @max_bytes / 1024 { @largest } else { larger }
+  room = if should_set_aside_all(larger.bytes(), @max_bytes) { @largest } else { larger }
   @table.grow(larger, room.bytes())
+}
+
+// Making a list longer can mean holding two copies of it for a moment. So before a table is large
+// enough for that to pass its limit, it sets aside all the room that it will ever need. The system
+// gives that room no real memory until it's written.
+fn should_set_aside_all(table_bytes: Int, max_bytes: Size) -> Bool {
+  // The allocator keeps about 2 MB of outgrown lists, which matters under a low limit. A high limit
+  // waits for as long as it can, since it may be more than the machine is able to set aside.
+  table_bytes >= max_bytes / if max_bytes <= 1 << 28 { 1024 } else { 4 }
 }
 
 // Removes a key and returns its value, or returns none if the set didn't have it. The room is free

@@ -109,6 +109,15 @@ test "reserve makes room at once, or refuses and changes nothing" {
   expect before.bytes() < bytes and set.bytes() == bytes and set.size() == 400
 }
 
+// Setting aside the whole of such a limit too soon once ended the program for lack of memory.
+test should_set_aside_all {
+  600_000_000, 64_000_000_000    => false
+  16_000_000_000, 64_000_000_000 => true
+  1 << 40, 1 << 56               => false
+  1000, 1_000_000                => true
+  1000, 100_000_000              => false
+}
+
 // The plain version is a Map. Only the number of keys that fit is taken from the real set.
 type Pair { set: ExactSet, model: Map<u64, u64>, max_bytes: Size, max_keys: Int }
 
