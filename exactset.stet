@@ -38,6 +38,10 @@ Refusal is Shown {
 
 // `largest` is the layout that the table ends with, if it grows as far as `max_bytes` allows.
 pub type ExactSet { table: Table, largest: Layout, max_bytes: Size }
+  claim @table.bytes() <= @max_bytes and @largest.bytes() <= @max_bytes
+  claim @table.layout.key_bits == @largest.key_bits
+    and @table.layout.value_bits == @largest.value_bits
+  claim every method { @max_bytes == old @max_bytes and @largest == old @largest }
 
 // Makes an empty set. Its table starts small and grows as keys arrive, but never takes more than
 // `max_bytes`, even while it's growing. The default is more than any machine has.
@@ -46,6 +50,12 @@ pub fn ExactSet.new(
   value_bits: ValueBits = 0,
   max_bytes: Size = Size.largest(),
 ) -> ExactSet fails TooLittleMemory {
+  claim if fails { max_bytes < 1000 }
+  claim if succeeds { result.size() == 0 and result.max_bytes == max_bytes }
+  claim if succeeds {
+    result.largest.key_bits == key_bits and result.largest.value_bits == value_bits
+  }
+
   largest = largest_within(key_bits, value_bits, max_bytes)
     else fail TooLittleMemory { max_bytes, needed_bytes: Layout(key_bits, value_bits, 1).bytes() }
 
@@ -61,10 +71,18 @@ pub fn ExactSet.max_keys(self) -> Int { @largest.capacity() }
 // How much memory the table takes now.
 pub fn ExactSet.bytes(self) -> Int { @table.bytes() }
 
-pub fn ExactSet.has(self, key: u64) -> Bool { @slot_of(key) is not none }
+pub fn ExactSet.has(self, key: u64) -> Bool {
+  claim never allocates
+
+  @slot_of(key) is not none
+}
 
 // Returns a key's value, or none if the set doesn't have the key.
-pub fn ExactSet.get(self, key: u64) -> u64? { @table.value(try @slot_of(key)) }
+pub fn ExactSet.get(self, key: u64) -> u64? {
+  claim never allocates
+
+  @table.value(try @slot_of(key))
+}
 
 inline fn ExactSet.slot_of(self, key: u64) -> Int? {
   if key > mask(@table.layout.key_bits) { return none }
@@ -84,12 +102,30 @@ inline fn ExactSet.address_of(self, key: u64) -> Address {
 
 // Adds a key, and returns whether it's new. A key that's already there keeps the value that it has.
 pub fn ExactSet.insert(edit self, key: u64, value: u64 = 0) -> ignorable Bool fails Refusal {
+  claim if fails { identical(self, old self) }
+  claim if fails {
+    not (old self).fits(key, value) or old @size() >= @max_keys()
+  }
+
+  claim if not (old self).fits(key, value) { fails }
+
   @add(key, value) is none
 }
 
 // Adds a key, or replaces its value if it's already there.
 pub fn ExactSet.put(edit self, key: u64, value: u64) fails Refusal {
+  claim if fails { identical(self, old self) }
+  claim if fails {
+    not (old self).fits(key, value) or old @size() >= @max_keys()
+  }
+
+  claim if not (old self).fits(key, value) { fails }
+
   if @add(key, value) is some(slot) { @table.set_value(slot, value) }
+}
+
+spec fn ExactSet.fits(self, key: u64, value: u64) -> Bool {
+  Int(key) < 1 << @largest.key_bits and Int(value) < 1 << @largest.value_bits
 }
 
 // Adds a key, unless it's already there. In that case, it returns the key's slot.
@@ -118,6 +154,8 @@ fn ExactSet.grow_and_add(edit self, key: u64, value: u64) fails Refusal {
 // Grows the table now, so that it holds `count` keys in all without growing again. It fails with
 // `:full` if that's more than `max_keys()`.
 pub fn ExactSet.reserve(edit self, count: Int) fails Refusal {
+  claim if fails { identical(self, old self) and count > @max_keys() }
+
   if count <= @table.layout.capacity() { return }
   if count > @max_keys() { fail :full }
   larger = @largest.step_for(count)
@@ -137,6 +175,8 @@ fn should_set_aside_all(table_bytes: Int, max_bytes: Size) -> Bool {
 // Removes a key and returns its value, or returns none if the set didn't have it. The room is free
 // for any other key.
 pub fn ExactSet.remove(edit self, key: u64) -> ignorable u64? {
+  claim never allocates
+
   if key > mask(@table.layout.key_bits) { return none }
   @table.remove(@address_of(key))
 }

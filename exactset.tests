@@ -32,6 +32,13 @@ test "a limit that's too low says what would do" {
   expect ExactSet(64, 4, 512).max_keys() == 57
 }
 
+test "a failure's message names the setting to change" {
+  expect "{TooLittleMemory { max_bytes: 9, needed_bytes: 16 }}"
+    == "max_bytes is 9, but the smallest table takes 16"
+  expect "{Refusal.full}".contains("max_bytes") and "{Refusal.key_too_wide}".contains("key_bits")
+  expect "{Refusal.value_too_wide}".contains("value_bits")
+}
+
 test "a full set refuses a new key and is unchanged, but still takes one that it has" {
   var set = ExactSet(40, 4, 3000)
   for key in 0..set.max_keys() { expect set.insert(u64(key), 3) }

@@ -21,11 +21,19 @@ pub fn Layout.new(key_bits: KeyBits, value_bits: Width, blocks: Blocks) -> Layou
 
 // Returns the layout that holds the most keys in `max_bytes`, or none if not even one block fits.
 pub fn largest_within(key_bits: KeyBits, value_bits: Width, max_bytes: Size) -> Layout? {
+  claim (result is none) == (max_bytes < 8 * (max(key_bits - 6, 0) + value_bits + 2))
+  claim if result is some(chosen) { chosen.bytes() <= max_bytes }
+  claim if result is some(chosen) {
+    chosen.key_bits == key_bits and chosen.value_bits == value_bits
+  }
+
   var layout = Layout(key_bits, value_bits, 1)
   if layout.bytes() > max_bytes { return none }
 
   // Each doubling makes the slots a bit narrower. In between, their width stays the same.
   while not layout.has_slot_for_every_key() {
+    invariant layout == Layout(key_bits, value_bits, layout.blocks) and layout.bytes() <= max_bytes
+
     doubled = Layout(key_bits, value_bits, 2 * layout.blocks)
     if doubled.bytes() > max_bytes {
       return Layout(key_bits, value_bits, max_bytes / layout.block_bytes())
