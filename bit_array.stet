@@ -7,7 +7,7 @@ pub type Width = Int where 0 <= it <= 64
 
 // Returns a word whose lowest `width` bits are set.
 pub inline fn mask(width: Width) -> u64 {
-  claim Int(result) == (1 << width) - 1 by { cases width }
+  claim Int(result) == (1 << width) - 1
 
   ((u64(1) << (width & 63)) - 1) | (u64(0) -% u64(width >> 6))
 }

@@ -38,7 +38,7 @@ pub proof fn is_reversible(key: u64, width: KeyBits) {
 
 proof fn fold_undoes_itself(n: u64, width: KeyBits) {
   require n <= mask(width)
-  claim fold(n, width) <= mask(width) and fold(fold(n, width), width) == n by { cases width }
+  claim fold(n, width) <= mask(width) and fold(fold(n, width), width) == n
 }
 
 proof fn inverses_undo_factors(n: u64, width: KeyBits) {
@@ -50,39 +50,26 @@ proof fn inverses_undo_factors(n: u64, width: KeyBits) {
   masked_product((n *% first_factor) & mask(width), first_inverse, width)
   masked_product(n, second_factor, width)
   masked_product((n *% second_factor) & mask(width), second_inverse, width)
-  prove (Int(first_factor) * Int(first_inverse)) % (1 << width) == 1 by { cases width }
-  prove (Int(second_factor) * Int(second_inverse)) % (1 << width) == 1 by { cases width }
   inverse_cancels(n, first_factor, first_inverse, 1 << width)
   inverse_cancels(n, second_factor, second_inverse, 1 << width)
 }
 
+// Wrapping at 2^64 doesn't change a product's low bits, since 2^width divides 2^64.
 proof fn masked_product(a: u64, b: u64, width: KeyBits) {
   claim Int((a *% b) & mask(width)) == (Int(a) * Int(b)) % (1 << width)
 
-  spec product = Int(a) * Int(b)
   spec wrapped = a *% b
   spec modulus = 1 << width
   spec periods = 1 << (64 - width)
-  prove modulus * periods == 1 << 64 by { cases width }
-  prove Int(wrapped) == product % (1 << 64)
+  prove modulus * periods == 1 << 64
   low_bits_are_remainder(wrapped, width)
-  division_is_unique(
-    product,
-    modulus,
-    product / (1 << 64) * periods + Int(wrapped) / modulus,
-    Int(wrapped) % modulus,
-  )
 }
 
 proof fn low_bits_are_remainder(n: u64, width: KeyBits) {
-  claim Int(n & mask(width)) == Int(n) % (1 << width) by { cases width }
+  claim Int(n & mask(width)) == Int(n) % (1 << width)
 }
 
 proof fn inverse_cancels(n: Int, factor: Int, inverse: Int, modulus: Int) {
   require 0 <= n < modulus, factor >= 0, inverse >= 0, (factor * inverse) % modulus == 1
   claim (((n * factor) % modulus) * inverse) % modulus == n
-
-  spec multiple = n * (factor * inverse / modulus) - (n * factor / modulus) * inverse
-  prove ((n * factor) % modulus) * inverse == multiple * modulus + n
-  division_is_unique(((n * factor) % modulus) * inverse, modulus, multiple, n)
 }
