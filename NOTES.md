@@ -18,3 +18,9 @@
    refusal changes nothing.
 6. A slot costs the part of the key that its position doesn't imply, the value and two bits. There's
    no padding.
+
+## Other rules
+- A key that's too wide for the set is simply absent to `has`, `get` and `remove`.
+- A full set still accepts `insert` and `put` for a key that it has.
+- The same calls always give the same listing order. That order is spread over the table, so copying
+  one set into another takes linear time.
