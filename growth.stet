@@ -29,6 +29,8 @@ pub fn Table.grow(edit self, larger: Layout, room_bytes: Int) {
 // Rewrites the entries for the larger layout, with no gaps between them, and writes its row of
 // homes. Their start bits are left in the old row.
 fn Table.pack(edit self, larger: Layout) {
+  claim never allocates
+
   // The old homes go at the far end of the new row. A key's new home is then never beyond its old
   // one, so each old bit has been read and cleared before a new one can land on it.
   new_homes = 64 * (@words.size - larger.blocks)
@@ -60,6 +62,8 @@ fn Table.pack(edit self, larger: Layout) {
 
 // Moves each packed entry up to its home, or as near to it as the entries above allow.
 fn Table.spread(edit self) {
+  claim never allocates
+
   var home = @layout.slots(), slot = @layout.slots(), is_last_of_run = true
   for packed in reverse 0..@size {
     if is_last_of_run { home = previous_set(@words, @homes() + home) - @homes() }
