@@ -1,7 +1,10 @@
 // The arithmetic of a table: how many slots fit in some memory, and how a key is split between a
 // slot's position and its contents.
+
+part proofs/addresses
+
 import ./bit_array { Width, mask }
-import ./scramble { KeyBits, scramble, unscramble }
+import ./scramble { is_reversible, KeyBits, scramble, unscramble }
 
 // Slots come in blocks of 64, so that a block takes one word for each bit of a slot.
 pub type Blocks = Int where 1 <= it <= 1 << 52
@@ -13,6 +16,7 @@ pub type Layout {
   // How many bits of a key its position doesn't imply.
   pub readonly remainder_bits: Int where 0 <= it <= 58,
 }
+  claim @remainder_bits == max(@key_bits - 5 - u64(@blocks).bit_width(), 0)
 
 pub fn Layout.new(key_bits: KeyBits, value_bits: Width, blocks: Blocks) -> Layout {
   position_bits = 6 + (u64(blocks).bit_width() - 1)
@@ -79,9 +83,14 @@ pub fn Layout.capacity(self) -> Int {
 // remainder tells it from the other keys with that home.
 pub data Address { home: Int, remainder: u64 }
 
-pub inline fn Layout.address_of(self, key: u64) -> Address {
-  @split(scramble(key, @key_bits) <<% (64 - @key_bits))
+pub spec fn Address.is_before(self, other: Address) -> Bool {
+  @home < other.home or (@home == other.home and @remainder < other.remainder)
 }
+
+pub inline fn Layout.address_of(self, key: u64) -> Address { @split(@hash_of(key)) }
+
+// A hash is a scrambled key in the top bits of a word.
+inline fn Layout.hash_of(self, key: u64) -> u64 { scramble(key, @key_bits) <<% (64 - @key_bits) }
 
 pub inline fn Layout.key_at(self, address: Address) -> u64 {
   unscramble(@join(address) >> (64 - @key_bits), @key_bits)

@@ -1,0 +1,126 @@
+// Why a key comes back from its address, and why every layout puts keys in the same order.
+//
+// Read together, a home and a remainder are one number, the *spot*. It's the hash times the number
+// of slots, without the product's last bits. Those are worth less than the gap between two hashes.
+
+part of layout
+
+// A key's address is inside the table, and gives the key back. So no two keys share one.
+pub proof fn key_comes_back(layout: Layout, key: u64) {
+  require key <= mask(layout.key_bits)
+
+  spec address = layout.address_of(key)
+  claim 0 <= address.home < layout.slots() and address.remainder <= mask(layout.remainder_bits)
+  claim layout.key_at(address) == key
+
+  hash_has_key(layout, key)
+  split_is_spot(layout, layout.hash_of(key))
+  join_undoes_split(layout, layout.hash_of(key))
+}
+
+spec fn Layout.hash_gap(self) -> Int { 1 << (64 - @key_bits) }
+spec fn Layout.dropped(self) -> Int { 1 << (64 - @remainder_bits) }
+spec fn Layout.is_hash(self, hash: u64) -> Bool { hash & mask(64 - @key_bits) == 0 }
+
+// The product that `split` takes apart, without the bits that it drops.
+spec fn Layout.spot(self, address: Address) -> Int {
+  address.home * (1 << 64) + Int((address.remainder <<% 1) <<% (63 - @remainder_bits))
+}
+
+proof fn hash_has_key(layout: Layout, key: u64) {
+  require key <= mask(layout.key_bits)
+  claim layout.is_hash(layout.hash_of(key))
+  claim unscramble(layout.hash_of(key) >> (64 - layout.key_bits), layout.key_bits) == key
+
+  is_reversible(key, layout.key_bits)
+  shift_comes_back(scramble(key, layout.key_bits), layout.key_bits)
+}
+
+proof fn shift_comes_back(n: u64, width: KeyBits) {
+  require n <= mask(width)
+  claim (n <<% (64 - width)) >> (64 - width) == n by bits
+  claim (n <<% (64 - width)) & mask(64 - width) == 0 by bits
+}
+
+proof fn split_is_spot(layout: Layout, hash: u64) {
+  spec address = layout.split(hash)
+  claim 0 <= address.home < layout.slots() and address.remainder <= mask(layout.remainder_bits)
+  claim 0 <= Int(hash) * layout.slots() - layout.spot(address) < layout.dropped()
+
+  spec low = hash *% u64(layout.slots())
+  prove Int(hash) * layout.slots() == address.home * (1 << 64) + low
+  mul_monotonic(hash, (1 << 64) - 1, layout.slots())
+  top_bits(low, layout.remainder_bits)
+}
+
+proof fn top_bits(n: u64, count: Int) {
+  require 0 <= count <= 58
+
+  spec top = (n >> 1) >> (63 - count)
+  claim top <= mask(count) by bits
+  claim (top <<% 1) <<% (63 - count) <= n by bits
+  claim n -% ((top <<% 1) <<% (63 - count)) <= mask(64 - count) by bits
+}
+
+proof fn gap_exceeds_dropped(layout: Layout) {
+  claim layout.dropped() <= layout.hash_gap() * layout.slots()
+
+  spec position_bits = 5 + u64(layout.blocks).bit_width()
+  prove 1 << position_bits <= layout.slots()
+  mul_monotonic(1 << position_bits, layout.slots(), layout.hash_gap())
+  shift_of_sum(position_bits, 64 - layout.key_bits)
+  prove layout.dropped() <= 1 << (position_bits + (64 - layout.key_bits))
+}
+
+proof fn join_undoes_split(layout: Layout, hash: u64) {
+  require layout.is_hash(hash)
+  claim layout.join(layout.split(hash)) == hash
+
+  spec address = layout.split(hash)
+  spec slots = u64(layout.slots())
+  spec fraction = (address.remainder <<% 1) <<% (63 - layout.remainder_bits)
+  split_is_spot(layout, hash)
+  gap_exceeds_dropped(layout)
+  if slots.is_power_of_two() {
+    prove slots == u64(1) << slots.trailing_zeros()
+    prove layout.remainder_bits == max(layout.key_bits - slots.trailing_zeros(), 0)
+    product_is_shift(hash, slots.trailing_zeros())
+    halves_rejoin(hash, slots.trailing_zeros(), layout.key_bits, layout.remainder_bits)
+  } else {
+    spec quotient = u64(address.home).div_wide(fraction, slots).0
+    spec rest = u64(address.home).div_wide(fraction, slots).1
+    quotient_is_near(hash, slots, layout.hash_gap(), quotient, rest)
+    rounds_up_to(hash, u64(quotient + Int(rest > 0)), 64 - layout.key_bits)
+  }
+}
+
+proof fn product_is_shift(hash: u64, bits: Int) {
+  require 6 <= bits <= 58
+  claim hash *% (u64(1) << bits) == hash <<% bits
+  claim hash.mul_high(u64(1) << bits) == hash >> (64 - bits) by { cases bits }
+}
+
+proof fn halves_rejoin(hash: u64, bits: Int, key_bits: KeyBits, remainder_bits: Int) {
+  require 6 <= bits <= 58, remainder_bits == max(key_bits - bits, 0)
+  require hash & mask(64 - key_bits) == 0
+
+  spec remainder = ((hash <<% bits) >> 1) >> (63 - remainder_bits)
+  spec fraction = (remainder <<% 1) <<% (63 - remainder_bits)
+  claim ((hash >> (64 - bits)) <<% (64 - bits)) | (fraction >> bits) == hash by bits
+}
+
+proof fn quotient_is_near(hash: Int, slots: Int, gap: Int, quotient: Int, rest: Int) {
+  require 0 <= rest < slots, 0 <= hash * slots - (quotient * slots + rest) < gap * slots
+  claim hash - gap < quotient + Int(rest > 0) <= hash
+
+  if quotient + Int(rest > 0) > hash { mul_monotonic(hash + 1, quotient + Int(rest > 0), slots) }
+  if quotient + Int(rest > 0) <= hash - gap {
+    mul_monotonic(quotient + Int(rest > 0), hash - gap, slots)
+  }
+}
+
+proof fn rounds_up_to(hash: u64, near: u64, bits: Int) {
+  require 0 <= bits <= 63, hash & mask(bits) == 0, near <= hash, hash - near <= mask(bits)
+  claim near + mask(bits) <= u64.max_value() by bits
+  claim (near +% mask(bits)) & ~mask(bits) == hash by bits
+}
