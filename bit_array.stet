@@ -3,7 +3,34 @@
 // A field may cross from one word into the next. To handle that without a branch, reads and writes
 // of fields always touch the following word too, so the slice needs a word after the last field.
 
+part proofs/words
+
 pub type Width = Int where 0 <= it <= 64
+
+// The claims see the row through these two. Outside the slice, every bit is clear.
+pub spec fn bit(words: [u64], at: Int) -> Bool {
+  opaque
+  0 <= at < 64 * words.size and has_bit(words[at / 64], at % 64)
+}
+
+// The number that's in the `width` bits from `at` on.
+pub spec fn field(words: [u64], at: Int, width: Int) -> u64 {
+  opaque
+
+  decreases width
+  claim every k in 0..64 { has_bit(result, k) == (k < width and bit(words, at + k)) }
+
+  if width <= 0 { return 0 }
+  below = field(words, at, width - 1)
+  if width > 64 { return below }
+  proof set_bit_if(below, width - 1, bit(words, at + width - 1))
+  below | if bit(words, at + width - 1) { u64(1) <<% (width - 1) } else { 0 }
+}
+
+// Says that two rows differ only from `start` up to `end`.
+pub spec fn same_outside(a: [u64], b: [u64], start: Int, end: Int) -> Bool {
+  a.size == b.size and every i in 0..64 * a.size { start <= i < end or bit(a, i) == bit(b, i) }
+}
 
 // Returns a word whose lowest `width` bits are set.
 pub inline fn mask(width: Width) -> u64 {
@@ -12,37 +39,76 @@ pub inline fn mask(width: Width) -> u64 {
   ((u64(1) << (width & 63)) - 1) | (u64(0) -% u64(width >> 6))
 }
 
-pub inline fn is_set(words: [u64], at: Int) -> Bool { ((words[at >> 6] >> (at & 63)) & 1) == 1 }
+pub inline fn is_set(words: [u64], at: Int) -> Bool {
+  claim result == bit(words, at)
+
+  ((words[at >> 6] >> (at & 63)) & 1) == 1
+}
 
 pub inline fn set(edit words: [u64], at: Int, is_on: Bool) {
-  edit word = words[at >> 6]
-  word = (word & ~(u64(1) << (at & 63))) | (u64(Int(is_on)) << (at & 63))
+  claim bit(words, at) == is_on and same_outside(words, old words, at, at + 1)
+
+  set_in_word(edit words[at >> 6], at & 63, is_on)
+}
+
+inline fn set_in_word(edit word: u64, offset: Int, is_on: Bool) {
+  proved require 0 <= offset < 64
+  claim every k in 0..64 {
+    has_bit(word, k) == if k == offset { is_on } else { has_bit(old word, k) }
+  }
+
+  word = (word & ~(u64(1) << offset)) | (u64(Int(is_on)) << offset)
 }
 
 // Returns the 64 bits that begin at `at`.
 pub inline fn word_at(words: [u64], at: Int) -> u64 {
-  offset = at & 63
+  claim every k in 0..64 { has_bit(result, k) == bit(words, at + k) }
+
+  across(words[at >> 6], words[(at >> 6) + 1], at & 63)
+}
+
+inline fn across(low: u64, high: u64, offset: Int) -> u64 {
+  proved require 0 <= offset < 64
+  claim every k in 0..64 {
+    has_bit(result, k) == (has_bit(low, offset + k) or has_bit(high, offset + k - 64))
+  }
 
   // The second shift is made in two steps, because it's by 64 when the offset is 0.
-  (words[at >> 6] >> offset) | ((words[(at >> 6) + 1] <<% 1) <<% (63 - offset))
+  (low >> offset) | ((high <<% 1) <<% (63 - offset))
 }
 
 pub inline fn read_field(words: [u64], at: Int, width: Width) -> u64 {
-  word_at(words, at) & mask(width)
+  claim result == field(words, at, width)
+
+  word = word_at(words, at)
+  proof low_bits(word, width)
+  proof same_bits(word & mask(width), field(words, at, width))
+  word & mask(width)
 }
 
 pub inline fn write_field(edit words: [u64], at: Int, width: Width, value: u64) {
   require value <= mask(width)
+  claim field(words, at, width) == value and same_outside(words, old words, at, at + width)
 
   offset = at & 63
   changes = read_field(words, at, width) ^ value
+  proof flips_across(words[at >> 6], words[(at >> 6) + 1], offset, changes)
+  proof differing_bits(field(words, at, width), value)
+  proof fits_in_bits(value, width)
   words[at >> 6] ^= changes <<% offset
   words[(at >> 6) + 1] ^= (changes >> 1) >> (63 - offset)
+  prove every i in 0..64 * words.size {
+    bit(words, i) == (bit(old words, i) != has_bit(changes, i - at))
+  }
+
+  proof same_bits(field(words, at, width), value)
 }
 
 // Copies `count` bits from one position to another. The two ranges may overlap.
 pub fn move(edit words: [u64], source: Int, target: Int, count: Int) {
   require count >= 1
+  claim every i in target..target + count { bit(words, i) == bit(old words, i - target + source) }
+  claim same_outside(words, old words, target, target + count)
 
   // The target's first and last words, which may be the same one, can be only partly written.
   first = target >> 6
@@ -54,23 +120,64 @@ pub fn move(edit words: [u64], source: Int, target: Int, count: Int) {
 
   distance = target - source
   if distance > 0 {
-    for i in reverse first + 1..last { words[i] = word_at(words, 64 * i - distance) }
+    for i in reverse first + 1..last {
+      invariant is_moved(words, old words, 64 * i, 64 * last, distance)
+
+      copy_word(edit words, 64 * i - distance, i)
+    }
   } else {
-    for i in first + 1..last { words[i] = word_at(words, 64 * i - distance) }
+    for i in first + 1..last {
+      invariant is_moved(words, old words, 64 * (first + 1), 64 * i, distance)
+
+      copy_word(edit words, 64 * i - distance, i)
+    }
   }
 
-  write_in_word(edit words[first], target & 63, head_size, head)
-  write_in_word(edit words[last], (target + count - tail_size) & 63, tail_size, tail)
+  prove is_moved(words, old words, 64 * (first + 1), 64 * last, distance)
+  write_short_field(edit words, target, head_size, head)
+  prove is_moved(words, old words, target, max(target + head_size, 64 * last), distance)
+  write_short_field(edit words, target + count - tail_size, tail_size, tail)
+  prove is_moved(words, old words, target, target + count, distance)
+}
+
+inline fn copy_word(edit words: [u64], source: Int, index: Int) {
+  claim is_moved(words, old words, 64 * index, 64 * index + 64, 64 * index - source)
+
+  words[index] = word_at(words, source)
+}
+
+// Writes a field that's within one word.
+inline fn write_short_field(edit words: [u64], at: Int, width: Width, value: u64) {
+  proved require at % 64 + width <= 64 and every k in width..64 { not has_bit(value, k) }
+  claim words.size == old words.size
+  claim every i in 0..64 * words.size {
+    bit(words, i) == if at <= i < at + width { has_bit(value, i - at) } else { bit(old words, i) }
+  }
+
+  write_in_word(edit words[at >> 6], at & 63, width, value)
 }
 
 inline fn write_in_word(edit word: u64, offset: Int, width: Width, value: u64) {
+  proved require 0 <= offset < 64 and every k in width..64 { not has_bit(value, k) }
+  claim every k in 0..64 {
+    has_bit(word, k)
+      == if offset <= k < offset + width {
+        has_bit(value, k - offset)
+      } else {
+        has_bit(old word, k)
+      }
+  }
+
   word = (word & ~(mask(width) <<% offset)) | (value <<% offset)
 }
 
 // Clears the bits from `start` up to `end`.
 pub fn clear(edit words: [u64], start: Int, end: Int) {
   require start <= end, end % 64 == 0
+  claim every i in start..end { not bit(words, i) }
+  claim same_outside(words, old words, start, end)
 
+  proof if start >= 0 and start < 64 * words.size { low_bits(words[start >> 6], start & 63) }
   if start % 64 != 0 { words[start >> 6] &= mask(start & 63) }
   words[(start + 63) >> 6..end >> 6].fill(0)
 }
