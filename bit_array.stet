@@ -3,11 +3,11 @@
 // A field may cross from one word into the next. To handle that without a branch, reads and writes
 // of fields always touch the following word too, so the slice needs a word after the last field.
 
-part proofs/words
+part proofs/words, proofs/counts
 
 pub type Width = Int where 0 <= it <= 64
 
-// The claims see the row through these two. Outside the slice, every bit is clear.
+// The claims see the row through these three. Outside the slice, every bit is clear.
 pub spec fn bit(words: [u64], at: Int) -> Bool {
   opaque
   0 <= at < 64 * words.size and has_bit(words[at / 64], at % 64)
@@ -25,6 +25,15 @@ pub spec fn field(words: [u64], at: Int, width: Int) -> u64 {
   if width > 64 { return below }
   proof set_bit_if(below, width - 1, bit(words, at + width - 1))
   below | if bit(words, at + width - 1) { u64(1) <<% (width - 1) } else { 0 }
+}
+
+// How many bits are set before `end`.
+pub spec fn rank(words: [u64], end: Int) -> Int {
+  opaque
+
+  decreases end
+
+  if end <= 0 { 0 } else { rank(words, end - 1) + Int(bit(words, end - 1)) }
 }
 
 // Says that two rows differ only from `start` up to `end`.
@@ -184,10 +193,30 @@ pub fn clear(edit words: [u64], start: Int, end: Int) {
 
 // Returns the position of the first set bit at or after `start`. There has to be one.
 pub inline fn next_set(words: [u64], start: Int) -> Int {
+  claim start <= result and bit(words, result) and every i in start..result { not bit(words, i) }
+
   var index = start >> 6, word = words[start >> 6] & ~mask(start & 63)
+  proof high_bits(words[index], start & 63)
   while word == 0 {
+    invariant start >> 6 <= index < words.size
+    invariant every k in 0..64 {
+      has_bit(word, k) == (64 * index + k >= start and has_bit(words[index], k))
+    }
+
+    invariant every i in start..64 * index { not bit(words, i) }
+
+    proof zero_has_no_bits()
+    prove every i in max(start, 64 * index)..64 * index + 64 {
+      not has_bit(word, i - 64 * index) and not bit(words, i)
+    }
+
     index += 1
     word = words[index]
+  }
+
+  proof lowest_bit(word)
+  prove every i in max(start, 64 * index)..64 * index + 64 {
+    bit(words, i) == has_bit(word, i - 64 * index)
   }
 
   64 * index + word.trailing_zeros()
@@ -195,11 +224,31 @@ pub inline fn next_set(words: [u64], start: Int) -> Int {
 
 // Returns the position of the last set bit before `end`. There has to be one.
 pub inline fn previous_set(words: [u64], end: Int) -> Int {
+  claim result < end and bit(words, result) and every i in result + 1..end { not bit(words, i) }
+
   last = end - 1
   var index = last >> 6, word = words[last >> 6] & mask((last & 63) + 1)
+  proof low_bits(words[index], (last & 63) + 1)
   while word == 0 {
+    invariant 0 <= index <= last >> 6
+    invariant every k in 0..64 {
+      has_bit(word, k) == (64 * index + k < end and has_bit(words[index], k))
+    }
+
+    invariant every i in 64 * index + 64..end { not bit(words, i) }
+
+    proof zero_has_no_bits()
+    prove every i in 64 * index..min(end, 64 * index + 64) {
+      not has_bit(word, i - 64 * index) and not bit(words, i)
+    }
+
     index -= 1
     word = words[index]
+  }
+
+  proof highest_bit(word)
+  prove every i in 64 * index..min(end, 64 * index + 64) {
+    bit(words, i) == has_bit(word, i - 64 * index)
   }
 
   64 * index + 63 - word.leading_zeros()
@@ -208,40 +257,100 @@ pub inline fn previous_set(words: [u64], end: Int) -> Int {
 // Returns the position of the `n`th set bit before `end`, where the nearest is the first.
 pub inline fn nth_set_before(words: [u64], end: Int, n: Int) -> Int {
   require n >= 1
+  claim result < end and bit(words, result) and rank(words, end) - rank(words, result) == n
 
   last = end - 1
   var index = last >> 6, word = words[last >> 6] & mask((last & 63) + 1)
   var passed = word.count_ones()
+  proof rank_in_word(words, index, (last & 63) + 1)
   while passed < n {
+    invariant 0 <= index <= last >> 6 and word == words[index] & mask(min(end - 64 * index, 64))
+    invariant passed == rank(words, end) - rank(words, 64 * index)
+    invariant passed - word.count_ones() < n
+
     index -= 1
     word = words[index]
     passed += word.count_ones()
+    proof rank_in_word(words, index, 64)
   }
 
-  64 * index + select(word, passed - n)
+  offset = select(word, passed - n)
+  proof low_bits(words[index], min(end - 64 * index, 64))
+  proof shorter_mask(words[index], min(end - 64 * index, 64), offset)
+  proof rank_in_word(words, index, offset)
+  64 * index + offset
 }
 
 const each_byte: u64 = 0x0101_0101_0101_0101
 
-// Entry `8 * byte + rank` is the position in that byte of the set bit with `rank` others below it.
-const select_in_byte: List<u8> = List.filled_by(256 * 8, entry => {
+// Entry `8 * byte + lower` is the position in that byte of the set bit with `lower` others below
+// it. The build tests every entry against the type's condition.
+type SelectTable = List<u8> where is_select_table(it)
+
+const select_in_byte: SelectTable = List.filled_by(256 * 8, entry => {
   var byte = u64(entry / 8)
   for _ in 0..entry % 8 { byte &= byte -% 1 }
   u8(byte.trailing_zeros())
 })
 
-// Returns the position of the set bit that has `rank` others below it, without a branch.
-inline fn select(word: u64, rank: Int) -> Int {
+// Returns the position of the set bit that has `lower` others below it, without a branch.
+inline fn select(word: u64, lower: Int) -> Int {
+  proved require 0 <= lower < word.count_ones()
+  claim has_bit(word, result) and (word & mask(result)).count_ones() == lower
+
+  totals = running_totals(word)
+  prove every i in 0..7 { byte_at(totals, i) <= byte_at(totals, i + 1) } by {
+    one_more_byte(word, i + 1)
+  }
+
+  prove byte_at(totals, 7) == word.count_ones()
+  index = bytes_up_to(totals, lower)
+  offset = 8 * index
+  below = Int(((totals <<% 8) >> offset) & 0xff)
+  byte = (word >> offset) & 0xff
+  proof byte_has_the_bit(word, totals, lower, index)
+  position = select_from_byte(byte, lower - below)
+  proof bit_of_byte(word, offset, position)
+  offset + position
+}
+
+// Each byte of the result counts the set bits in that byte of the word and those below it.
+inline fn running_totals(word: u64) -> u64 {
+  claim every i in 0..8 { byte_at(result, i) == (word & mask(8 * i + 8)).count_ones() }
+
   pairs = word -% ((word >> 1) & (0x55 * each_byte))
   nibbles = (pairs & (0x33 * each_byte)) +% ((pairs >> 2) & (0x33 * each_byte))
+  counts = (nibbles +% (nibbles >> 4)) & (0x0f * each_byte)
+  prove every i in 0..8 { byte_at(counts, i) == byte_at(word, i).count_ones() } by bits
+  proof product_adds_bytes(counts)
+  prove every i in 0..8 {
+    (word & mask(8 * i + 8)).count_ones()
+      == (word & mask(8 * i)).count_ones() + byte_at(word, i).count_ones()
+  } by {
+    one_more_byte(word, i)
+  }
 
-  // Each byte of this counts the set bits in that byte of the word and those below it.
-  totals = ((nibbles +% (nibbles >> 4)) & (0x0f * each_byte)) *% each_byte
+  counts *% each_byte
+}
 
-  // A byte keeps its top bit here if its total is at most `rank`, so that the wanted bit is above
-  // it.
-  passed = ((u64(rank) | 0x80) *% each_byte -% totals) & (0x80 * each_byte)
-  offset = (8 * passed.count_ones()) & 63
-  below = Int(((totals <<% 8) >> offset) & 0xff)
-  offset + Int(select_in_byte[8 * Int((word >> offset) & 0xff) + rank - below])
+// Returns how many of the totals are at most `limit`.
+inline fn bytes_up_to(totals: u64, limit: Int) -> Int {
+  proved require 0 <= limit < byte_at(totals, 7) and every i in 0..8 { byte_at(totals, i) <= 64 }
+  proved require every i in 0..7 { byte_at(totals, i) <= byte_at(totals, i + 1) }
+  claim 0 <= result < 8
+  claim limit < byte_at(totals, result) and (result == 0 or byte_at(totals, result - 1) <= limit)
+
+  // A byte keeps its top bit here if its total is at most `limit`.
+  passed = ((u64(limit) | 0x80) *% each_byte -% totals) & (0x80 * each_byte)
+  proof subtraction_compares_bytes(totals, limit)
+  proof leading_flags(passed)
+  passed.count_ones() & 7
+}
+
+inline fn select_from_byte(byte: u64, lower: Int) -> Int {
+  proved require byte < 256 and 0 <= lower < byte.count_ones()
+  claim result < 8 and has_bit(byte, result) and (byte & mask(result)).count_ones() == lower
+
+  proof select_entry_is_right(select_in_byte, byte, lower)
+  Int(select_in_byte[8 * Int(byte) + lower])
 }
