@@ -12,10 +12,11 @@
 // An empty slot is all zeros. It needs no bit of its own, since runs are sorted: a remainder of 0
 // can only be the first of its run, and that has its start bit set.
 
-part growth
+part growth, proofs/cells
 
 import ./bit_array {
-  clear, is_set, mask, move, next_set, nth_set_before, previous_set, read_field, set, write_field,
+  bit, clear, field, is_set, mask, move, next_set, nth_set_before, previous_set, read_field,
+  same_field, same_outside, set, write_field,
 }
 import ./layout { Address, Layout }
 
@@ -34,26 +35,102 @@ pub fn Table.bytes(self) -> Int { 8 * @words.size }
 inline fn Table.starts(self) -> Int { @layout.slots() * @layout.entry_bits() }
 inline fn Table.homes(self) -> Int { @starts() + @layout.slots() }
 
-inline fn Table.is_start(self, slot: Int) -> Bool { is_set(@words, @starts() + slot) }
-inline fn Table.is_home(self, slot: Int) -> Bool { is_set(@words, @homes() + slot) }
+inline fn Table.is_start(self, slot: Int) -> Bool {
+  claim result == @cell(slot).is_start
+
+  is_set(@words, @starts() + slot)
+}
+
+inline fn Table.is_home(self, slot: Int) -> Bool {
+  claim result == @home_bit(slot)
+
+  is_set(@words, @homes() + slot)
+}
 
 inline fn Table.remainder(self, slot: Int) -> u64 {
+  claim result == @cell(slot).remainder
+
   read_field(@words, slot * @layout.entry_bits(), @layout.remainder_bits)
 }
 
 pub inline fn Table.value(self, slot: Int) -> u64 {
+  claim result == @cell(slot).value
+
   read_field(@words, slot * @layout.entry_bits() + @layout.remainder_bits, @layout.value_bits)
 }
 
 pub inline fn Table.set_value(edit self, slot: Int, value: u64) {
+  claim if 0 <= slot < @layout.slots() {
+    @has_new_cell(old self, slot, Cell { ..(old self).cell(slot), value })
+  }
+
+  spec before = self
   at = slot * @layout.entry_bits() + @layout.remainder_bits
   write_field(edit @words, at, @layout.value_bits, value)
+  proof if 0 <= slot < @layout.slots() {
+    entries_were_written(before, self, slot, slot + 1)
+    same_field(
+      @words,
+      at - @layout.remainder_bits,
+      before.words,
+      at - @layout.remainder_bits,
+      @layout.remainder_bits,
+    )
+  }
+}
+
+inline fn Table.set_remainder(edit self, slot: Int, remainder: u64) {
+  claim if 0 <= slot < @layout.slots() {
+    @has_new_cell(old self, slot, Cell { ..(old self).cell(slot), remainder })
+  }
+
+  spec before = self
+  at = slot * @layout.entry_bits()
+  write_field(edit @words, at, @layout.remainder_bits, remainder)
+  proof if 0 <= slot < @layout.slots() {
+    entries_were_written(before, self, slot, slot + 1)
+    same_field(
+      @words,
+      at + @layout.remainder_bits,
+      before.words,
+      at + @layout.remainder_bits,
+      @layout.value_bits,
+    )
+  }
+}
+
+inline fn Table.set_start(edit self, slot: Int, is_start: Bool) {
+  claim if 0 <= slot < @layout.slots() {
+    @has_new_cell(old self, slot, Cell { ..(old self).cell(slot), is_start })
+  }
+
+  spec before = self
+  set(edit @words, @starts() + slot, is_start)
+  proof if 0 <= slot { entries_are_untouched(before, self) }
+}
+
+inline fn Table.set_home(edit self, slot: Int, is_home: Bool) {
+  claim @words.size == old @words.size
+  claim if 0 <= slot < @layout.slots() {
+    every other in 0..@layout.slots() {
+      @cell(other) == (old self).cell(other)
+        and @home_bit(other) == if other == slot { is_home } else { (old self).home_bit(other) }
+    }
+  }
+
+  spec before = self
+  set(edit @words, @homes() + slot, is_home)
+  proof if 0 <= slot { entries_are_untouched(before, self) }
 }
 
 inline fn Table.set_entry(edit self, slot: Int, remainder: u64, value: u64, is_start: Bool) {
-  write_field(edit @words, slot * @layout.entry_bits(), @layout.remainder_bits, remainder)
+  claim if 0 <= slot < @layout.slots() {
+    @has_new_cell(old self, slot, Cell { remainder, value, is_start })
+  }
+
+  @set_remainder(slot, remainder)
   @set_value(slot, value)
-  set(edit @words, @starts() + slot, is_start)
+  @set_start(slot, is_start)
 }
 
 inline fn Table.is_vacant(self, slot: Int) -> Bool { not @is_start(slot) and @remainder(slot) == 0 }
@@ -148,8 +225,8 @@ pub inline fn Table.insert(edit self, address: Address, place: Place, value: u64
   is_first = place.slot == place.run_start
   slot = @open_slot(place)
   @set_entry(slot, address.remainder, value, is_first)
-  if is_first & @is_home(address.home) { set(edit @words, @starts() + slot + 1, false) }
-  set(edit @words, @homes() + address.home, true)
+  if is_first & @is_home(address.home) { @set_start(slot + 1, false) }
+  @set_home(address.home, true)
   @size += 1
 }
 
@@ -187,7 +264,7 @@ pub inline fn Table.remove(edit self, address: Address) -> u64? {
   }
 
   if slot == place.run_start {
-    set(edit @words, if is_last { @homes() + home } else { @starts() + slot + 1 }, not is_last)
+    if is_last { @set_home(home, false) } else { @set_start(slot + 1, true) }
   }
 
   if gap > slot {
@@ -226,11 +303,25 @@ inline fn Table.first_below_home(self, home: Int, place: Place) -> Int {
 
 // Start bits go with their entries, while home bits stay with their slots.
 inline fn Table.move_entries(edit self, source: Int, target: Int, count: Int) {
+  claim if @has_slots(source, count) and @has_slots(target, count) {
+    @has_same_homes(old self) and every slot in 0..@layout.slots() {
+      @cell(slot) == (old self).cell(
+        if target <= slot < target + count { slot - target + source } else { slot }
+      )
+    }
+  }
+
   if count == 0 { return }
+  spec before = self
   width = @layout.entry_bits()
   starts = @starts()
   move(edit @words, source * width, target * width, count * width)
+  spec halfway = self
   move(edit @words, starts + source, starts + target, count)
+  proof if @has_slots(source, count) and @has_slots(target, count) {
+    entries_were_moved(before, halfway, source, target, count)
+    entries_are_untouched(halfway, self)
+  }
 }
 
 pub data Entry { key: u64, value: u64 }
