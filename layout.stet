@@ -87,6 +87,15 @@ pub spec fn Address.is_before(self, other: Address) -> Bool {
   @home < other.home or (@home == other.home and @remainder < other.remainder)
 }
 
+pub spec fn Layout.has_address(self, address: Address) -> Bool {
+  0 <= address.home < @slots() and address.remainder <= mask(@remainder_bits)
+}
+
+pub spec fn Layout.is_address_of(self, key: u64, address: Address) -> Bool {
+  opaque
+  key <= mask(@key_bits) and address == @address_of(key)
+}
+
 pub inline fn Layout.address_of(self, key: u64) -> Address { @split(@hash_of(key)) }
 
 // A hash is a scrambled key in the top bits of a word.

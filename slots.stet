@@ -12,21 +12,66 @@
 // An empty slot is all zeros. It needs no bit of its own, since runs are sorted: a remainder of 0
 // can only be the first of its run, and that has its start bit set.
 
-part growth, proofs/cells
+part growth, proofs/cells, proofs/search
 
 import ./bit_array {
-  bit, clear, field, is_set, mask, move, next_set, nth_set_before, previous_set, read_field,
-  same_field, same_outside, set, write_field,
+  one_more_bit, clear_field, high_bits, low_bits, lowest_bit, rank, rank_grows, rank_in_word,
+  rank_steps, bit, clear, field, is_set, mask, move, next_set, nth_set_before, previous_set,
+  read_field, same_field, same_outside, set, write_field,
 }
-import ./layout { Address, Layout }
+import ./layout { Address, key_comes_back, Layout }
+import ./model {
+  Cell, homes_grow, Item, Model, no_home_between, only_place, rank_is_index, ranks_grow, same_run,
+  slot_facts,
+}
 
 // In a full table, a search usually passes about this many cache lines of entries.
 const prefetched_lines = 6
 
-pub type Table { pub readonly layout: Layout, pub readonly size: Int, words: List<u64> }
+pub type Table {
+  pub readonly layout: Layout,
+  pub readonly size: Int,
+  words: List<u64>,
+  pub readonly model: ProofOnly<Model>,
+}
+
+// The model isn't there at run time.
+pub Table is Equal {
+  fn equals(self, other: Table) -> Bool {
+    @layout == other.layout and @size == other.size and @words == other.words
+  }
+}
+
+// Says that the table is just what its model describes.
+pub spec fn Table.is_valid(self) -> Bool {
+  @model.is_valid()
+    and @model.slots() == @layout.slots()
+    and @size == @model.items.size
+    and 64 * @words.size == @homes_at() + @layout.slots()
+    and @shows_model()
+    and has_addresses(@model.items, @layout)
+    and (not @layout.has_slot_for_every_key() or @model.is_all_at_home())
+}
+
+spec fn Table.shows_model(self) -> Bool {
+  opaque
+  every slot in 0..@layout.slots() {
+    @cell(slot) == @model.cell(slot) and @home_bit(slot) == @model.is_home(slot)
+  }
+}
+
+spec fn has_addresses(items: [Item], layout: Layout) -> Bool {
+  opaque
+  every item in items { layout.is_address_of(item.key, item.address) }
+}
 
 pub fn Table.new(layout: Layout) -> Table {
-  Table { layout, size: 0, words: List.filled(layout.bytes() / 8, u64(0)) }
+  claim result.is_valid() and result.layout == layout and result.size == 0
+
+  words = List.filled(layout.bytes() / 8, u64(0))
+  table = Table { layout, size: 0, words, model: proof_only(Model.empty(layout.slots())) }
+  proof zeros_are_empty(table)
+  table
 }
 
 pub fn Table.bytes(self) -> Int { 8 * @words.size }
@@ -147,18 +192,35 @@ pub inline fn Table.prefetch(self, home: Int) {
 // Returns the first empty slot at or after `home`, or else the table's end, and the number of homes
 // from `home` up to there.
 inline fn Table.cluster_end(self, home: Int) -> (Int, Int) {
+  proved require @is_valid() and 0 <= home < @layout.slots()
+  claim home <= result.0 and @model.all_taken(home, result.0) and @model.ends_cluster(result.0)
+  claim result.1 == @homes_before(result.0) - @homes_before(home)
+
   var ahead = ~mask(home & 63), runs = 0
   for block in home >> 6..@layout.blocks {
+    spec from = max(home, 64 * block)
+
+    invariant ahead == ~mask(from - 64 * block) and @model.all_taken(home, from)
+    invariant runs == @homes_before(from) - @homes_before(home)
+
     homes = @words[(@homes() >> 6) + block] & ahead
 
     // An empty slot has neither bit. That rules out most others without reading their entries.
     var candidates = ahead & ~homes & ~@words[(@starts() >> 6) + block]
+    proof block_candidates(self, block, from - 64 * block)
     while candidates != 0 {
+      invariant @has_gaps_among(candidates, block, from)
+
       slot = 64 * block + candidates.trailing_zeros()
+      proof lowest_bit(candidates)
+      proof first_candidate(self, candidates, block, from)
+      proof homes_in_block(self, block, from - 64 * block, slot & 63)
       if @remainder(slot) == 0 { return (slot, runs + (homes & mask(slot & 63)).count_ones()) }
       candidates &= candidates - 1
     }
 
+    proof no_candidates(self, block, from)
+    proof homes_in_block(self, block, from - 64 * block, 64)
     runs += homes.count_ones()
     ahead = u64.max_value()
   }
@@ -178,10 +240,14 @@ pub data Place {
 
 // Returns the place at which a home's run starts, or would start.
 inline fn Table.run_of(self, home: Int) -> Place {
+  proved require @is_valid() and 0 <= home < @layout.slots()
+  claim @is_run_of(home, result) and result.slot == result.run_start and not result.is_found
+
   // Such a table can be one cluster from end to end, but each slot is as good as a cluster by
   // itself.
   if @layout.has_slot_for_every_key() {
     runs = Int(@is_home(home))
+    proof own_slot_is_run(self, home)
     return Place { slot: home, is_found: false, run_start: home, cluster_end: home + runs, runs }
   }
 
@@ -192,14 +258,22 @@ inline fn Table.run_of(self, home: Int) -> Place {
     nth_set_before(@words, @starts() + cluster_end, runs) - @starts()
   }
 
+  proof counting_finds_run(self, home, slot, cluster_end)
   Place { slot, is_found: false, run_start: slot, cluster_end, runs }
 }
 
 pub inline fn Table.place_of(self, address: Address) -> Place {
+  proved require @is_valid() and @layout.has_address(address)
+  claim @is_place_of(address, result)
+
   var place = @run_of(address.home)
+  proof run_has_home(self, address, place)
   if not @is_home(address.home) { return place }
 
   loop {
+    invariant @is_run_of(address.home, place) and @is_searching(address, place)
+
+    proof search_goes_on(self, address, place)
     remainder = @remainder(place.slot)
     if remainder >= address.remainder {
       place.is_found = remainder == address.remainder
@@ -213,8 +287,16 @@ pub inline fn Table.place_of(self, address: Address) -> Place {
 
 // Returns the slot that holds a key.
 pub inline fn Table.find(self, address: Address) -> Int? {
+  proved require @is_valid() and @layout.has_address(address)
+  claim match result {
+    some(slot) => @is_slot_of(address, slot)
+    none => every item in @model.items { item.address != address }
+  }
+
+  proof table_slot_facts(self, address.home)
   if not @is_home(address.home) { return none }
   place = @place_of(address)
+  proof only_place(@model, address, @model.rank(place.slot))
   if place.is_found { place.slot } else { none }
 }
 

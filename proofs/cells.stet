@@ -3,8 +3,6 @@
 
 part of slots
 
-spec data Cell { remainder: u64, value: u64, is_start: Bool }
-
 // These are `starts` and `homes` in exact arithmetic.
 spec fn Table.starts_at(self) -> Int { @layout.slots() * @layout.entry_bits() }
 spec fn Table.homes_at(self) -> Int { @starts_at() + @layout.slots() }

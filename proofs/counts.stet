@@ -30,7 +30,7 @@ proof fn shorter_mask(word: u64, width: Width, shorter: Width) {
   claim (word & mask(width)) & mask(shorter) == word & mask(shorter)
 }
 
-proof fn one_more_bit(word: u64, k: Int) {
+pub proof fn one_more_bit(word: u64, k: Int) {
   require 0 <= k < 64
   claim (word & mask(k + 1)).count_ones()
       == (word & mask(k)).count_ones() + Int(has_bit(word, k)) by {
