@@ -86,7 +86,7 @@ pub fn ExactSet.get(self, key: u64) -> u64? {
 
 inline fn ExactSet.slot_of(self, key: u64) -> Int? {
   if key > mask(@table.layout.key_bits) { return none }
-  @table.find(@address_of(key))
+  @table.find(proof_only(key), @address_of(key))
 }
 
 // Says that a call with this key is coming soon. A large table spends most of its time waiting for
@@ -121,7 +121,7 @@ pub fn ExactSet.put(edit self, key: u64, value: u64) fails Refusal {
 
   claim if not (old self).fits(key, value) { fails }
 
-  if @add(key, value) is some(slot) { @table.set_value(slot, value) }
+  if @add(key, value) is some(slot) { @table.replace_value(proof_only(key), slot, value) }
 }
 
 spec fn ExactSet.fits(self, key: u64, value: u64) -> Bool {
@@ -139,7 +139,7 @@ inline fn ExactSet.add(edit self, key: u64, value: u64) -> Int? fails Refusal {
   if @table.size == @table.layout.capacity() {
     @grow_and_add(key, value)
   } else {
-    @table.insert(address, place, value)
+    @table.insert(proof_only(key), address, place, value)
   }
 
   none
@@ -148,7 +148,7 @@ inline fn ExactSet.add(edit self, key: u64, value: u64) -> Int? fails Refusal {
 fn ExactSet.grow_and_add(edit self, key: u64, value: u64) fails Refusal {
   @reserve(@table.size + 1)
   address = @address_of(key)
-  @table.insert(address, @table.place_of(address), value)
+  @table.insert(proof_only(key), address, @table.place_of(address), value)
 }
 
 // Grows the table now, so that it holds `count` keys in all without growing again. It fails with

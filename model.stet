@@ -1,5 +1,8 @@
 // What a table stands for: a sorted list of items, and which slots they take. This is only for
 // proofs, and no build has any of it. Every bit of a table follows from its model.
+
+part proofs/model_edits
+
 import ./layout { Address }
 
 pub spec data Item { key: u64, value: u64, address: Address }
@@ -97,6 +100,31 @@ pub spec fn Model.belongs_at(self, address: Address, index: Int) -> Bool {
 
 pub spec fn Model.has_at(self, address: Address, index: Int) -> Bool {
   0 <= index < @items.size and @items[index].address == address
+}
+
+// The value of the item that has this key.
+pub spec fn value_among(items: [Item], key: u64) -> u64? {
+  opaque
+
+  claim (result is none) == every item in items { item.key != key }
+  claim if result is some(value) {
+    any item in items { item.key == key and item.value == value }
+  }
+
+  index = try items.find_where(item => item.key == key)
+  items[index].value
+}
+
+pub spec fn has_distinct_keys(items: [Item]) -> Bool {
+  opaque
+  every j in 0..items.size {
+    every i in 0..j { items[i].key != items[j].key }
+  }
+}
+
+pub proof fn value_is_items(items: [Item], index: Int) {
+  require has_distinct_keys(items), 0 <= index < items.size
+  claim value_among(items, items[index].key) == items[index].value
 }
 
 pub proof fn ranks_grow(model: Model, start: Int, end: Int) {

@@ -12,17 +12,18 @@
 // An empty slot is all zeros. It needs no bit of its own, since runs are sorted: a remainder of 0
 // can only be the first of its run, and that has its start bit set.
 
-part growth, proofs/cells, proofs/search
+part growth, proofs/cells, proofs/search, proofs/insertion
 
 import ./bit_array {
   one_more_bit, clear_field, high_bits, low_bits, lowest_bit, rank, rank_grows, rank_in_word,
   rank_steps, bit, clear, field, is_set, mask, move, next_set, nth_set_before, previous_set,
   read_field, same_field, same_outside, set, write_field,
 }
-import ./layout { Address, key_comes_back, Layout }
+import ./layout { Address, key_comes_back, Layout, same_address_same_key }
 import ./model {
-  Cell, homes_grow, Item, Model, no_home_between, only_place, rank_is_index, ranks_grow, same_run,
-  slot_facts,
+  has_distinct_keys, inserted_cell, inserted_values, insertion_keeps_model, new_value_keeps_model,
+  source_of, value_among, value_is_items, Cell, homes_grow, Item, Model, no_home_between,
+  only_place, rank_is_index, ranks_grow, same_run, slot_facts,
 }
 
 // In a full table, a search usually passes about this many cache lines of entries.
@@ -51,6 +52,16 @@ pub spec fn Table.is_valid(self) -> Bool {
     and @shows_model()
     and has_addresses(@model.items, @layout)
     and (not @layout.has_slot_for_every_key() or @model.is_all_at_home())
+}
+
+// The value that the table has for a key.
+pub spec fn Table.value_of(self, key: u64) -> u64? { value_among(@model.items, key) }
+
+// Says that one key now has this value, or is absent, and that every other is as it was.
+pub spec fn Table.differs_only_at(self, before: Table, key: u64, value: u64?) -> Bool {
+  every other: u64 {
+    @value_of(other) == if other == key { value } else { before.value_of(other) }
+  }
 }
 
 spec fn Table.shows_model(self) -> Bool {
@@ -104,7 +115,7 @@ pub inline fn Table.value(self, slot: Int) -> u64 {
   read_field(@words, slot * @layout.entry_bits() + @layout.remainder_bits, @layout.value_bits)
 }
 
-pub inline fn Table.set_value(edit self, slot: Int, value: u64) {
+inline fn Table.set_value(edit self, slot: Int, value: u64) {
   claim if 0 <= slot < @layout.slots() {
     @has_new_cell(old self, slot, Cell { ..(old self).cell(slot), value })
   }
@@ -286,44 +297,92 @@ pub inline fn Table.place_of(self, address: Address) -> Place {
 }
 
 // Returns the slot that holds a key.
-pub inline fn Table.find(self, address: Address) -> Int? {
-  proved require @is_valid() and @layout.has_address(address)
-  claim match result {
-    some(slot) => @is_slot_of(address, slot)
-    none => every item in @model.items { item.address != address }
-  }
+pub inline fn Table.find(self, key: ProofOnly<u64>, address: Address) -> Int? {
+  proved require @is_valid() and @layout.is_address_of(key, address)
+  claim @value_of(key) == if result is some(slot) { @cell(slot).value } else { none }
 
-  proof table_slot_facts(self, address.home)
+  proof homeless_key_is_absent(self, key, address)
   if not @is_home(address.home) { return none }
   place = @place_of(address)
-  proof only_place(@model, address, @model.rank(place.slot))
+  proof place_has_value(self, key, address, place)
   if place.is_found { place.slot } else { none }
 }
 
 // Adds a key at the place that `place_of` gave for it.
-pub inline fn Table.insert(edit self, address: Address, place: Place, value: u64) {
+pub inline fn Table.insert(
+  edit self,
+  key: ProofOnly<u64>,
+  address: Address,
+  place: Place,
+  value: u64,
+) {
   require not place.is_found, @size < @layout.capacity()
+  proved require @is_valid()
+    and @layout.is_address_of(key, address)
+    and @is_place_of(address, place)
+  claim @is_valid() and @size == old @size + 1 and @differs_only_at(old self, key, value)
 
+  spec before = self
+  spec item = Item { key, value, address }
+  proof key_comes_back(@layout, key)
   is_first = place.slot == place.run_start
-  slot = @open_slot(place)
+  (slot, vacant) = @open_slot(place)
+  proof place_allows_insertion(before, key, address, place, vacant)
   @set_entry(slot, address.remainder, value, is_first)
   if is_first & @is_home(address.home) { @set_start(slot + 1, false) }
   @set_home(address.home, true)
   @size += 1
+  @model = proof_only(@model.inserted(@model.rank(place.slot), item, vacant))
+  prove every other in 0..@layout.slots() { @cell(other) == @model.cell(other) } by {
+    inserted_cell(before.model, item, place.slot, vacant, other)
+    table_slot_facts(before, source_of(other, slot, vacant))
+  }
+
+  proof insertion_is_valid(before, self, item, place, vacant)
 }
 
-// Moves entries aside, and returns the slot that this frees. They move up, unless the cluster has
-// reached the table's end.
-inline fn Table.open_slot(edit self, place: Place) -> Int {
+// Moves entries aside, and returns the slot that this frees, and the empty one that it uses up.
+// They move up, unless the cluster has reached the table's end.
+inline fn Table.open_slot(edit self, place: Place) -> (Int, Int) {
+  proved require @is_valid() and @size < @layout.capacity()
+  proved require 0 <= place.slot <= place.cluster_end and @model.ends_cluster(place.cluster_end)
+  proved require @model.all_taken(place.slot, place.cluster_end)
+  claim @is_vacancy_for(place, result.1)
+  claim result.0 == if result.1 >= place.slot { place.slot } else { place.slot - 1 }
+  claim @has_moved(old self, result.0, result.1)
+
   if place.cluster_end < @layout.slots() {
     @move_entries(place.slot, place.slot + 1, place.cluster_end - place.slot)
-    return place.slot
+    return (place.slot, place.cluster_end)
   }
 
   var vacant = place.slot - 1
-  while not @is_vacant(vacant) { vacant -= 1 }
+  proof has_vacancy_before(self, place.slot)
+  while not @is_vacant(vacant) {
+    invariant 0 <= vacant < place.slot and @model.all_taken(vacant + 1, @layout.slots())
+    decreases vacant
+
+    proof table_slot_facts(self, vacant)
+    proof slot_facts(@model, vacant)
+    proof has_vacancy_before(self, vacant)
+    vacant -= 1
+  }
+
+  proof table_slot_facts(self, vacant)
+  proof slot_facts(@model, vacant)
   @move_entries(vacant + 1, vacant, place.slot - 1 - vacant)
-  place.slot - 1
+  (place.slot - 1, vacant)
+}
+
+// Replaces the value of the key that's in `slot`.
+pub inline fn Table.replace_value(edit self, key: ProofOnly<u64>, slot: Int, value: u64) {
+  proved require @is_valid() and @is_slot_of(key, slot)
+  claim @is_valid() and @differs_only_at(old self, key, value)
+
+  spec before = self
+  @set_value(slot, value)
+  @model = proof_only(@model.with_value(@model.rank(slot), value))
+  proof new_value_is_valid(before, self, key, slot, value)
 }
 
 // Removes a key, and returns its value.

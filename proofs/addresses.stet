@@ -18,6 +18,20 @@ pub proof fn key_comes_back(layout: Layout, key: u64) {
   join_undoes_split(layout, layout.hash_of(key))
 }
 
+pub proof fn same_address_same_key(
+  layout: Layout,
+  a: u64,
+  a_address: Address,
+  b: u64,
+  b_address: Address,
+) {
+  require layout.is_address_of(a, a_address), layout.is_address_of(b, b_address)
+  claim (a == b) == (a_address == b_address)
+
+  key_comes_back(layout, a)
+  key_comes_back(layout, b)
+}
+
 spec fn Layout.hash_gap(self) -> Int { 1 << (64 - @key_bits) }
 spec fn Layout.dropped(self) -> Int { 1 << (64 - @remainder_bits) }
 spec fn Layout.is_hash(self, hash: u64) -> Bool { hash & mask(64 - @key_bits) == 0 }

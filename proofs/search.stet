@@ -40,10 +40,12 @@ pub spec fn Table.is_place_of(self, address: Address, place: Place) -> Bool {
     }
 }
 
-pub spec fn Table.is_slot_of(self, address: Address, slot: Int) -> Bool {
+pub spec fn Table.is_slot_of(self, key: u64, slot: Int) -> Bool {
+  index = @model.rank(slot)
   0 <= slot < @layout.slots()
     and @model.is_taken(slot)
-    and @model.has_at(address, @model.rank(slot))
+    and 0 <= index < @model.items.size
+    and @model.items[index].key == key
 }
 
 // Says that a place's slot is in an address's run, and that the entries before it are too low.
@@ -380,5 +382,61 @@ proof fn search_goes_on(table: Table, address: Address, place: Place) {
   } else {
     table_slot_facts(table, next.slot)
     slot_facts(table.model, next.slot)
+  }
+}
+
+proof fn keys_are_distinct(table: Table) {
+  require table.is_valid()
+  claim has_distinct_keys(table.model.items)
+
+  spec items = table.model.items
+  prove every j in 0..items.size {
+    every i in 0..j { items[i].key != items[j].key }
+  } by {
+    item_comes_back(table, i)
+    item_comes_back(table, j)
+  }
+}
+
+proof fn key_goes_with_address(table: Table, key: u64, address: Address) {
+  require table.is_valid(), table.layout.is_address_of(key, address)
+
+  spec items = table.model.items
+  claim table.layout.has_address(address)
+  claim every i in 0..items.size { (items[i].key == key) == (items[i].address == address) } by {
+    item_comes_back(table, i)
+    same_address_same_key(table.layout, key, address, items[i].key, items[i].address)
+  }
+
+  key_comes_back(table.layout, key)
+}
+
+proof fn homeless_key_is_absent(table: Table, key: u64, address: Address) {
+  require table.is_valid(), table.layout.is_address_of(key, address)
+  claim table.layout.has_address(address)
+  claim table.home_bit(address.home) or table.value_of(key) is none
+
+  key_goes_with_address(table, key, address)
+  table_slot_facts(table, address.home)
+  prove every i in 0..table.size { table.model.is_home(table.model.items[i].address.home) } by {
+    homes_grow(table.model, i, i)
+  }
+}
+
+pub proof fn place_has_value(table: Table, key: u64, address: Address, place: Place) {
+  require table.is_valid(),
+    table.layout.is_address_of(key, address),
+    table.is_place_of(address, place)
+  claim table.value_of(key) == if place.is_found { table.cell(place.slot).value } else { none }
+  claim if place.is_found { table.is_slot_of(key, place.slot) }
+
+  spec index = table.model.rank(place.slot)
+  key_goes_with_address(table, key, address)
+  only_place(table.model, address, index)
+  if place.is_found {
+    keys_are_distinct(table)
+    value_is_items(table.model.items, index)
+    table_slot_facts(table, place.slot)
+    slot_facts(table.model, place.slot)
   }
 }
