@@ -178,7 +178,7 @@ pub fn ExactSet.remove(edit self, key: u64) -> ignorable u64? {
   claim never allocates
 
   if key > mask(@table.layout.key_bits) { return none }
-  @table.remove(@address_of(key))
+  @table.remove(proof_only(key), @address_of(key))
 }
 
 pub type Entry = slots.Entry

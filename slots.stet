@@ -12,7 +12,7 @@
 // An empty slot is all zeros. It needs no bit of its own, since runs are sorted: a remainder of 0
 // can only be the first of its run, and that has its start bit set.
 
-part growth, proofs/cells, proofs/search, proofs/insertion
+part growth, proofs/cells, proofs/search, proofs/insertion, proofs/removal
 
 import ./bit_array {
   one_more_bit, clear_field, high_bits, low_bits, lowest_bit, rank, rank_grows, rank_in_word,
@@ -21,6 +21,7 @@ import ./bit_array {
 }
 import ./layout { Address, key_comes_back, Layout, same_address_same_key }
 import ./model {
+  removal_keeps_model, removal_moves_nothing, insertion_moves_nothing, removed_cell, removed_values,
   has_distinct_keys, inserted_cell, inserted_values, insertion_keeps_model, new_value_keeps_model,
   source_of, value_among, value_is_items, Cell, homes_grow, Item, Model, no_home_between,
   only_place, rank_is_index, ranks_grow, same_run, slot_facts,
@@ -386,15 +387,22 @@ pub inline fn Table.replace_value(edit self, key: ProofOnly<u64>, slot: Int, val
 }
 
 // Removes a key, and returns its value.
-pub inline fn Table.remove(edit self, address: Address) -> u64? {
+pub inline fn Table.remove(edit self, key: ProofOnly<u64>, address: Address) -> u64? {
+  proved require @is_valid() and @layout.is_address_of(key, address)
+  claim @is_valid() and result == (old self).value_of(key) and @differs_only_at(old self, key, none)
+  claim @size == old @size - Int(result is not none)
+
   home = address.home
+  proof homeless_key_is_absent(self, key, address)
   if not @is_home(home) { return none }
   place = @place_of(address)
+  proof place_has_value(self, key, address, place)
   if not place.is_found { return none }
 
   slot = place.slot
   value = @value(slot)
   is_last = slot + 1 == place.cluster_end or @is_start(slot + 1)
+  proof last_of_run(self, address, place)
 
   // The gap mustn't come between an entry and its home, so the entries that it would cut off move
   // one slot toward their homes. Those are all on one side of it.
@@ -404,41 +412,100 @@ pub inline fn Table.remove(edit self, address: Address) -> u64? {
     @first_below_home(home, place)
   }
 
-  if slot == place.run_start {
+  @empty_slot(slot, gap, home, slot == place.run_start, is_last)
+  value
+}
+
+// Takes out the entry in `slot`, and moves the others so that it's `gap` that's left empty.
+inline fn Table.empty_slot(
+  edit self,
+  slot: Int,
+  gap: Int,
+  home: Int,
+  is_first: Bool,
+  is_last: Bool,
+) {
+  spec index = (old self).model.rank(slot)
+  proved require @is_valid() and @model.can_remove(slot, gap) and home == @model.home(index)
+  proved require is_first == (@model.home(index - 1) != home)
+    and is_last == (@model.home(index + 1) != home)
+  claim @is_valid() and @size == old @size - 1
+  claim @differs_only_at(old self, (old self).model.items[index].key, none)
+
+  spec before = self
+  proof slot_facts(@model, slot)
+  proof if slot + 1 < @layout.slots() { slot_facts(@model, slot + 1) }
+  prove is_last or slot + 1 < @layout.slots()
+  if is_first {
     if is_last { @set_home(home, false) } else { @set_start(slot + 1, true) }
   }
 
+  spec marked = self
   if gap > slot {
     @move_entries(slot + 1, slot, gap - slot)
   } else {
     @move_entries(gap, gap + 1, slot - gap)
   }
 
+  prove @has_moved(marked, gap, slot)
   @set_entry(gap, 0, 0, false)
   @size -= 1
-  value
+  @model = proof_only(@model.removed(index, gap))
+  prove every other in 0..@layout.slots() { @cell(other) == @model.cell(other) } by {
+    removed_cell(before.model, slot, gap, other)
+    table_slot_facts(before, source_of(other, gap, slot))
+  }
+
+  proof removal_is_valid(before, self, slot, gap)
 }
 
 // Returns the last slot of this run, or of the following ones if they start above their homes.
 inline fn Table.last_above_home(self, home: Int, place: Place) -> Int {
+  proved require @is_valid() and @is_above_home(home, place)
+  claim @model.can_remove(place.slot, result)
+
   var run_home = home, start = place.slot
-  for _ in 1..place.runs {
+  proof slot_facts(@model, start)
+  proof home_is_counted(self, home, home, place.cluster_end)
+  for _run in 1..place.runs {
+    invariant @is_in_run_above(place, start, run_home)
+    invariant place.runs - _run == @homes_before(place.cluster_end) - @homes_before(run_home + 1)
+
+    spec last_home = run_home
+    spec last_start = start
     run_home = next_set(@words, @homes() + run_home + 1) - @homes()
     start = next_set(@words, @starts() + start + 1) - @starts()
+    proof next_run_above(self, home, place, last_start, last_home, start, run_home)
     if run_home >= start { return start - 1 }
   }
 
+  proof last_run_above(self, home, place, start, run_home)
   place.cluster_end - 1
 }
 
 // Returns the first slot of this run, or of the preceding ones if they end below their homes.
 inline fn Table.first_below_home(self, home: Int, place: Place) -> Int {
+  proved require @is_valid() and @is_below_home(home, place)
+  claim @model.can_remove(place.slot, result)
+
   var slot = home - 1, start = place.run_start
+  proof first_run_below(self, home, place)
   while slot >= start {
-    if @is_home(slot) { start = previous_set(@words, @starts() + start) - @starts() }
+    invariant @is_run_below(place, start, slot)
+    decreases slot
+
+    spec last_start = start
+    proof table_slot_facts(self, slot)
+    proof passes_slot(self, place, start, slot)
+    if @is_home(slot) {
+      start = previous_set(@words, @starts() + start) - @starts()
+      proof previous_run_below(self, place, last_start, slot, start)
+    }
+
     slot -= 1
   }
 
+  proof last_run_below(self, home, place, start, slot)
   start
 }
 

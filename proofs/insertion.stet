@@ -74,16 +74,7 @@ proof fn insertion_is_valid(before: Table, after: Table, item: Item, place: Plac
   prove has_addresses(after.model.items, after.layout)
   if after.layout.has_slot_for_every_key() {
     prove vacant == home and place.slot == home
-    prove every slot in 0..after.layout.slots() {
-      not after.model.is_taken(slot) or after.model.home(after.model.rank(slot)) == slot
-    } by {
-      slot_facts(before.model, slot)
-      if slot < home {
-        ranks_grow(before.model, slot + 1, home)
-      } else {
-        ranks_grow(before.model, home, slot)
-      }
-    }
+    insertion_moves_nothing(before.model, item)
   }
 
   keys_are_distinct(after)

@@ -123,6 +123,23 @@ pub proof fn inserted_cell(model: Model, item: Item, slot: Int, vacant: Int, oth
   unfold model.cell(source)
 }
 
+pub proof fn insertion_moves_nothing(model: Model, item: Item) {
+  spec slot = item.address.home
+
+  require model.can_insert(item.address, slot, slot), model.is_all_at_home()
+
+  spec after = model.inserted(model.rank(slot), item, slot)
+  claim after.is_all_at_home()
+
+  prove every other in 0..model.slots() {
+    not after.is_taken(other) or after.home(after.rank(other)) == other
+  } by {
+    slot_facts(model, other)
+    if other < slot { ranks_grow(model, other + 1, slot) } else { ranks_grow(model, slot, other) }
+    inserted_homes(model, model.rank(slot), item, slot, after.rank(other))
+  }
+}
+
 pub proof fn inserted_values(model: Model, index: Int, item: Item, vacant: Int) {
   require 0 <= index <= model.items.size
 
@@ -179,5 +196,177 @@ pub proof fn new_value_keeps_model(model: Model, slot: Int, value: u64) {
   prove every i in -1..model.items.size + 1 { after.home(i) == model.home(i) }
   prove every other in 0..model.slots() { after.is_placed_at(other) } by {
     slot_facts(model, other)
+  }
+}
+
+// The model without the item at `index`. Items move toward its slot, and leave `gap` empty.
+pub spec fn Model.removed(self, index: Int, gap: Int) -> Model {
+  opaque
+
+  require 0 <= index < @items.size
+  claim result.items.size == @items.size - 1 and result.ranks.size == @ranks.size
+  claim every i in 0..result.items.size { result.items[i] == @items[i + Int(i >= index)] }
+  claim every slot in 0..@ranks.size { result.ranks[slot] == @ranks[slot] - Int(slot > gap) }
+
+  Model {
+    items: @items.without(index),
+    ranks: range_list(0, @ranks.size).map(slot => @rank(slot) - Int(slot > gap)),
+  }
+}
+
+// Says that once the item in `slot` is gone, `gap` won't be between any other and its home.
+pub spec fn Model.can_remove(self, slot: Int, gap: Int) -> Bool {
+  @is_valid()
+    and 0 <= slot < @slots()
+    and 0 <= gap < @slots()
+    and 0 <= @rank(slot) < @items.size
+    and @all_taken(min(slot, gap), max(slot, gap) + 1)
+    and @home(@rank(gap) - Int(gap <= slot)) < gap < @home(@rank(gap) + Int(gap >= slot))
+}
+
+pub spec fn Model.is_alone(self, index: Int) -> Bool {
+  @home(index - 1) != @home(index) and @home(index) != @home(index + 1)
+}
+
+proof fn removed_homes(model: Model, index: Int, gap: Int, i: Int) {
+  require 0 <= index < model.items.size
+  claim model.removed(index, gap).home(i) == model.home(i + Int(i >= index))
+}
+
+pub proof fn removal_keeps_model(model: Model, slot: Int, gap: Int) {
+  require model.can_remove(slot, gap)
+
+  spec index = model.rank(slot)
+  spec after = model.removed(index, gap)
+  spec home = model.home(index)
+  claim after.is_valid()
+  claim every other in 0..model.slots() {
+    after.is_home(other) == (model.is_home(other) and not (other == home and model.is_alone(index)))
+  } by {
+    prove every i in 0..model.items.size { i == index or after.is_home(model.home(i)) } by {
+      prove after.home(i - Int(i > index)) == model.home(i)
+    }
+
+    prove every i in 0..after.items.size {
+      model.is_home(after.home(i)) and (after.home(i) != home or not model.is_alone(index))
+    } by {
+      removed_homes(model, index, gap, i)
+      homes_grow(model, index - 1, index)
+      homes_grow(model, index, index + 1)
+      if i < index { homes_grow(model, i, index - 1) } else { homes_grow(model, index + 1, i + 1) }
+    }
+
+    homes_grow(model, index, index)
+  }
+
+  prove after.is_sorted()
+  ranks_grow(model, min(slot, gap), max(slot, gap))
+  slot_facts(model, gap)
+  prove every other in 0..model.slots() { after.is_placed_at(other) } by {
+    slot_facts(model, other)
+    if other < slot {
+      ranks_grow(model, other, slot)
+    } else if other > slot {
+      ranks_grow(model, slot + 1, other)
+    }
+
+    slot_facts(model, slot)
+    removed_homes(model, index, gap, after.rank(other))
+    removed_homes(model, index, gap, after.rank(other) - 1)
+    homes_grow(model, model.rank(other), model.rank(other) + 1)
+    homes_grow(model, model.rank(other) - 2, model.rank(other) - 1)
+  }
+
+  prove after.is_placed()
+}
+
+pub proof fn removed_cell(model: Model, slot: Int, gap: Int, other: Int) {
+  require model.can_remove(slot, gap), 0 <= other < model.slots()
+
+  spec index = model.rank(slot)
+  spec after = model.removed(index, gap)
+  spec source = source_of(other, gap, slot)
+  claim after.cell(other)
+    == if other == gap {
+      Cell { remainder: 0, value: 0, is_start: false }
+    } else if source == slot + 1
+        and model.home(index - 1) != model.home(index)
+        and not model.is_alone(index) {
+          Cell { ..model.cell(source), is_start: true }
+        } else {
+          model.cell(source)
+        }
+
+  slot_facts(model, other)
+  slot_facts(model, source)
+  slot_facts(model, slot)
+  slot_facts(model, gap)
+  if other < slot {
+    ranks_grow(model, other + 1, slot)
+  } else if other > slot {
+    ranks_grow(model, slot + 1, other)
+  }
+
+  if slot + 1 < model.slots() { slot_facts(model, slot + 1) }
+  if other > slot + 1 { ranks_grow(model, slot + 2, other) }
+  prove if other != gap and model.is_taken(other) {
+    after.rank(other) == model.rank(source) - Int(source > slot)
+      and (model.rank(source) > index) == (source > slot)
+      and model.rank(source) != index
+  }
+
+  prove if model.rank(source) == index + 1 and source > slot + 1 {
+    model.home(index) < model.home(index + 1)
+  }
+
+  homes_grow(model, index, index + 1)
+  removed_homes(model, index, gap, after.rank(other))
+  removed_homes(model, index, gap, after.rank(other) - 1)
+  prove after.is_taken(other) == (other != gap and model.is_taken(other))
+  unfold after.cell(other)
+  unfold model.cell(source)
+}
+
+pub proof fn removed_values(model: Model, index: Int, gap: Int) {
+  require 0 <= index < model.items.size
+
+  spec after = model.removed(index, gap)
+
+  require has_distinct_keys(model.items)
+
+  claim every key: u64 {
+    value_among(after.items, key)
+      == if key == model.items[index].key { none } else { value_among(model.items, key) }
+  } by {
+    prove has_distinct_keys(after.items)
+    prove every i in 0..model.items.size {
+      i == index or value_among(after.items, model.items[i].key) == model.items[i].value
+    } by {
+      value_is_items(after.items, i - Int(i > index))
+    }
+
+    prove every item in after.items { item.key != model.items[index].key }
+  }
+}
+
+pub proof fn removal_moves_nothing(model: Model, slot: Int, gap: Int) {
+  require model.can_remove(slot, gap), model.is_all_at_home()
+
+  spec after = model.removed(model.rank(slot), gap)
+  claim after.is_all_at_home()
+
+  prove gap == slot
+  prove every other in 0..model.slots() {
+    not after.is_taken(other) or after.home(after.rank(other)) == other
+  } by {
+    slot_facts(model, other)
+    slot_facts(model, slot)
+    if other < slot {
+      ranks_grow(model, other + 1, slot)
+    } else if other > slot {
+      ranks_grow(model, slot + 1, other)
+    }
+
+    removed_homes(model, model.rank(slot), gap, after.rank(other))
   }
 }

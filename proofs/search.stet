@@ -440,3 +440,38 @@ pub proof fn place_has_value(table: Table, key: u64, address: Address, place: Pl
     slot_facts(table.model, place.slot)
   }
 }
+
+// Says that `next` is the first set bit at or after `start`.
+spec fn is_next_set(words: [u64], start: Int, next: Int) -> Bool {
+  start <= next and bit(words, next) and every i in start..next { not bit(words, i) }
+}
+
+// The first home after one item's is the next run's, and the first start after its slot is too.
+proof fn next_run(table: Table, slot: Int, start: Int, home: Int) {
+  spec model = table.model
+  spec last_home = model.home(model.rank(slot) - 1)
+
+  require table.is_valid(),
+    0 <= slot <= model.slots(),
+    last_home < home < model.slots(),
+    model.is_home(home)
+  require every other in last_home + 1..home { not table.home_bit(other) }
+  require is_next_set(table.words, table.starts_at() + slot, table.starts_at() + start)
+
+  claim start < model.slots() and model.is_taken(start)
+  claim model.home(model.rank(start) - 1) == last_home and model.home(model.rank(start)) == home
+
+  spec end = min(start, model.slots())
+  prove every other in slot..end { not model.cell(other).is_start } by {
+    table_slot_facts(table, other)
+  }
+
+  same_run(model, slot, end)
+  no_home_between(model, model.rank(end))
+  homes_grow(model, model.rank(end) - 1, model.rank(end))
+  prove model.rank(model.slots()) == model.items.size
+  prove start < model.slots()
+  table_slot_facts(table, start)
+  slot_facts(model, start)
+  table_slot_facts(table, model.home(model.rank(start)))
+}
