@@ -180,6 +180,17 @@ inline fn write_in_word(edit word: u64, offset: Int, width: Width, value: u64) {
   word = (word & ~(mask(width) <<% offset)) | (value <<% offset)
 }
 
+// Copies whole words, as `move` does bits.
+pub inline fn move_words(edit words: [u64], source: Int, target: Int, count: Int) {
+  claim every i in 64 * target..64 * (target + count) {
+    bit(words, i) == bit(old words, i - 64 * target + 64 * source)
+  }
+
+  claim same_outside(words, old words, 64 * target, 64 * (target + count))
+
+  words.copy_items(source, target, count)
+}
+
 // Clears the bits from `start` up to `end`.
 pub fn clear(edit words: [u64], start: Int, end: Int) {
   require start <= end, end % 64 == 0

@@ -1,9 +1,10 @@
 // What a table stands for: a sorted list of items, and which slots they take. This is only for
 // proofs, and no build has any of it. Every bit of a table follows from its model.
 
-part proofs/model_edits
+part proofs/model_edits, proofs/model_growth
 
-import ./layout { Address }
+import ./bit_array { mask }
+import ./layout { Address, Layout, key_comes_back, order_is_kept }
 
 pub spec data Item { key: u64, value: u64, address: Address }
 
@@ -113,6 +114,11 @@ pub spec fn value_among(items: [Item], key: u64) -> u64? {
 
   index = try items.find_where(item => item.key == key)
   items[index].value
+}
+
+pub spec fn has_addresses(items: [Item], layout: Layout) -> Bool {
+  opaque
+  every item in items { layout.is_address_of(item.key, item.address) }
 }
 
 pub spec fn has_distinct_keys(items: [Item]) -> Bool {

@@ -12,19 +12,23 @@
 // An empty slot is all zeros. It needs no bit of its own, since runs are sorted: a remainder of 0
 // can only be the first of its run, and that has its start bit set.
 
-part growth, proofs/cells, proofs/search, proofs/insertion, proofs/removal
+part growth, proofs/cells, proofs/search, proofs/insertion, proofs/removal, proofs/packing
 
 import ./bit_array {
-  one_more_bit, clear_field, high_bits, low_bits, lowest_bit, rank, rank_grows, rank_in_word,
-  rank_steps, bit, clear, field, is_set, mask, move, next_set, nth_set_before, previous_set,
-  read_field, same_field, same_outside, set, write_field,
+  move_words, one_more_bit, clear_field, high_bits, low_bits, lowest_bit, rank, rank_grows,
+  rank_in_word, rank_steps, bit, clear, field, is_set, mask, move, next_set, nth_set_before,
+  previous_set, read_field, same_field, same_outside, set, write_field,
 }
-import ./layout { Address, key_comes_back, Layout, same_address_same_key }
+import ./layout {
+  address_grows, larger_is_narrower, Address, key_comes_back, Layout, same_address_same_key,
+}
 import ./model {
-  removal_keeps_model, removal_moves_nothing, insertion_moves_nothing, removed_cell, removed_values,
-  has_distinct_keys, inserted_cell, inserted_values, insertion_keeps_model, new_value_keeps_model,
-  source_of, value_among, value_is_items, Cell, homes_grow, Item, Model, no_home_between,
-  only_place, rank_is_index, ranks_grow, same_run, slot_facts,
+  has_addresses, packed_is_sorted, packed_cell, packed_values, spread_begins, spread_goes_on,
+  spread_ends, shifted_cell, removal_keeps_model, removal_moves_nothing, insertion_moves_nothing,
+  removed_cell, removed_values, has_distinct_keys, inserted_cell, inserted_values,
+  insertion_keeps_model, new_value_keeps_model, source_of, value_among, value_is_items, Cell,
+  homes_grow, Item, Model, no_home_between, only_place, rank_is_index, ranks_grow, same_run,
+  slot_facts,
 }
 
 // In a full table, a search usually passes about this many cache lines of entries.
@@ -49,7 +53,7 @@ pub spec fn Table.is_valid(self) -> Bool {
   @model.is_valid()
     and @model.slots() == @layout.slots()
     and @size == @model.items.size
-    and 64 * @words.size == @homes_at() + @layout.slots()
+    and 64 * @words.size >= @homes_at() + @layout.slots()
     and @shows_model()
     and has_addresses(@model.items, @layout)
     and (not @layout.has_slot_for_every_key() or @model.is_all_at_home())
@@ -70,11 +74,6 @@ spec fn Table.shows_model(self) -> Bool {
   every slot in 0..@layout.slots() {
     @cell(slot) == @model.cell(slot) and @home_bit(slot) == @model.is_home(slot)
   }
-}
-
-spec fn has_addresses(items: [Item], layout: Layout) -> Bool {
-  opaque
-  every item in items { layout.is_address_of(item.key, item.address) }
 }
 
 pub fn Table.new(layout: Layout) -> Table {

@@ -32,6 +32,80 @@ pub proof fn same_address_same_key(
   key_comes_back(layout, b)
 }
 
+pub spec fn Layout.can_grow_to(self, larger: Layout) -> Bool {
+  larger.key_bits == @key_bits and larger.value_bits == @value_bits and larger.blocks > @blocks
+}
+
+pub proof fn larger_is_narrower(layout: Layout, larger: Layout) {
+  require layout.can_grow_to(larger)
+  claim larger.remainder_bits <= layout.remainder_bits
+}
+
+// A key's new address follows from its old one, and its home rises by no more than the slots do.
+pub proof fn address_grows(
+  layout: Layout,
+  larger: Layout,
+  key: u64,
+  before: Address,
+  after: Address,
+) {
+  require layout.can_grow_to(larger),
+    layout.is_address_of(key, before),
+    larger.is_address_of(key, after)
+  claim larger.split(layout.join(before)) == after
+  claim larger.has_address(after) and after.home - before.home <= larger.slots() - layout.slots()
+
+  spec hash = layout.hash_of(key)
+  hash_has_key(layout, key)
+  join_undoes_split(layout, hash)
+  split_is_spot(larger, hash)
+  home_rises(hash, u64(layout.slots()), u64(larger.slots()))
+}
+
+proof fn home_rises(hash: u64, slots: u64, more_slots: u64) {
+  require slots <= more_slots
+  claim hash.mul_high(more_slots) - hash.mul_high(slots) <= more_slots - slots
+
+  mul_monotonic(hash, 1 << 64, more_slots - slots)
+}
+
+pub proof fn order_is_kept(layout: Layout, larger: Layout, a: u64, b: u64) {
+  require layout.can_grow_to(larger), a <= mask(layout.key_bits), b <= mask(layout.key_bits)
+  require layout.address_of(a).is_before(layout.address_of(b))
+  claim larger.address_of(a).is_before(larger.address_of(b))
+
+  hash_has_key(layout, a)
+  hash_has_key(layout, b)
+  if layout.hash_of(a) < layout.hash_of(b) {
+    split_keeps_order(larger, layout.hash_of(a), layout.hash_of(b))
+  } else if layout.hash_of(b) < layout.hash_of(a) {
+    split_keeps_order(layout, layout.hash_of(b), layout.hash_of(a))
+  }
+}
+
+proof fn split_keeps_order(layout: Layout, a: u64, b: u64) {
+  require layout.is_hash(a), layout.is_hash(b), a < b
+  claim layout.split(a).is_before(layout.split(b))
+
+  split_is_spot(layout, a)
+  split_is_spot(layout, b)
+  gap_exceeds_dropped(layout)
+  multiples_are_apart(a, b, 64 - layout.key_bits)
+  mul_monotonic(a + layout.hash_gap(), b, layout.slots())
+  prove layout.spot(layout.split(a)) < layout.spot(layout.split(b))
+  shift_keeps_order(layout.split(a).remainder, layout.split(b).remainder, layout.remainder_bits)
+}
+
+proof fn multiples_are_apart(a: u64, b: u64, bits: Int) {
+  require 0 <= bits < 64, a & mask(bits) == 0, b & mask(bits) == 0, a < b
+  claim b - a > mask(bits) by bits
+}
+
+proof fn shift_keeps_order(a: u64, b: u64, bits: Int) {
+  require 0 <= bits <= 58, a <= mask(bits), b <= mask(bits)
+  claim a < b or (b <<% 1) <<% (63 - bits) <= (a <<% 1) <<% (63 - bits) by { cases bits }
+}
+
 spec fn Layout.hash_gap(self) -> Int { 1 << (64 - @key_bits) }
 spec fn Layout.dropped(self) -> Int { 1 << (64 - @remainder_bits) }
 spec fn Layout.is_hash(self, hash: u64) -> Bool { hash & mask(64 - @key_bits) == 0 }
