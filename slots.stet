@@ -12,7 +12,13 @@
 // An empty slot is all zeros. It needs no bit of its own, since runs are sorted: a remainder of 0
 // can only be the first of its run, and that has its start bit set.
 
-part growth, proofs/cells, proofs/search, proofs/insertion, proofs/removal, proofs/packing
+part growth
+part proofs/cells
+part proofs/search
+part proofs/insertion
+part proofs/removal
+part proofs/packing
+part proofs/listing
 
 import ./bit_array {
   move_words, one_more_bit, clear_field, high_bits, low_bits, lowest_bit, rank, rank_grows,
@@ -548,25 +554,62 @@ pub type Entries {
   slot: Int = 0,
   is_in_run: Bool = false,
 }
+  claim @table.is_valid() and is_cursor(@table, @counter, @homes, @home, @slot, @is_in_run)
 
-pub fn Table.entries(self) -> Entries { Entries { table: self } }
+// The value that the listing has yet to give for a key, if any.
+pub spec fn Entries.to_come(self, key: u64) -> u64? {
+  opaque
+  items = @table.model.items
+  if any i in 0..items.size { items[i].key == key and @is_pending(i) } {
+    @table.value_of(key)
+  } else {
+    none
+  }
+}
+
+pub fn Table.entries(self) -> Entries {
+  proved require @is_valid()
+  claim every key: u64 { result.to_come(key) == @value_of(key) }
+
+  entries = Entries { table: self }
+  proof all_are_pending(entries)
+  entries
+}
 
 pub Entries is Iterator {
   inline fn next(edit self) -> Entry? {
+    claim if result is some(entry) {
+      (old self).to_come(entry.key) == entry.value and every key: u64 {
+        @to_come(key) == if key == entry.key { none } else { (old self).to_come(key) }
+      }
+    } else {
+      every key: u64 { (old self).to_come(key) is none and @to_come(key) is none }
+    }
+
+    spec before = self
+    var slot = @slot
     if not @is_in_run {
       if @homes != 0 {
-        @slot = next_set(@table.words, @table.starts() + @slot) - @table.starts()
-      } else if not @enter_next_block() {
+        slot = next_set(@table.words, @table.starts() + slot) - @table.starts()
+        proof finds_next_run(self, slot)
+      } else if @enter_next_block() {
+        slot = @slot
+      } else {
         return none
       }
+    }
 
+    spec ready = self
+    prove ready.is_next_slot(slot)
+    if not @is_in_run {
       @home = (@home & ~63) + @homes.trailing_zeros()
       @homes &= @homes - 1
     }
 
-    slot = @slot
-    @slot += 1
+    @slot = slot + 1
     @is_in_run = @table.continues_run(@slot)
+    proof cursor_moves_on(ready, slot, @homes, @home, @is_in_run)
+    proof gives_one_entry(before, ready, self, slot)
     key = @table.layout.key_at(Address { home: @home, remainder: @table.remainder(slot) })
     Entry { key, value: @table.value(slot) }
   }
@@ -574,22 +617,44 @@ pub Entries is Iterator {
 
 // Goes to the first run of the next block that has any, and returns false if none is left.
 fn Entries.enter_next_block(edit self) -> Bool {
+  proved require not @is_in_run and @homes == 0
+  claim identical(@table, old @table) and @has_same_pending(old self)
+  claim if result {
+    @is_next_slot(@slot)
+  } else {
+    every i in 0..@table.size { not @is_pending(i) }
+  }
+
+  spec before = self
   blocks = @table.layout.blocks
   counter_bits = u64(blocks - 1).bit_width()
   while @counter < 1 << counter_bits {
-    block = Int((u64(@counter).reverse_bits() >> 1) >> (63 - counter_bits))
+    invariant @homes == 0 and not @is_in_run and @counter >= 0 and identical(@table, before.table)
+    invariant every i in 0..@table.size { before.is_pending(i) == (@table.turn_of(i) >= @counter) }
+
+    block = reversed(@counter, counter_bits)
+    prove block == mirrored(@counter, @table.counter_bits())
+    proof block_has_turn(@table, @counter)
     @counter += 1
     if block >= blocks { continue }
     @homes = @table.words[(@table.homes() >> 6) + block]
+    proof block_has_homes(@table, block)
     if @homes != 0 {
       @home = 64 * block
-      @slot = @table.run_of(@home + @homes.trailing_zeros()).slot
+      proof lowest_bit(@homes)
+      place = @table.run_of(@home + @homes.trailing_zeros())
+      @slot = place.slot
+      proof enters_block(@table, block, @homes, place)
       return true
     }
   }
 
+  proof turns_are_counted(@table)
   false
 }
+
+// Reverses the order of a number's lowest bits.
+inline fn reversed(n: Int, bits: Int) -> Int { Int((u64(n).reverse_bits() >> 1) >> (63 - bits)) }
 
 inline fn Table.continues_run(self, slot: Int) -> Bool {
   slot < @layout.slots() and not @is_start(slot) and @remainder(slot) != 0

@@ -1,0 +1,266 @@
+// Why a listing gives each item once. Each block has one turn, and its items come in order.
+
+part of slots
+
+spec fn Table.counter_bits(self) -> Int { u64(@layout.blocks - 1).bit_width() }
+
+// This is `reversed`, kept closed so that most proofs needn't look at its bits.
+spec fn mirrored(n: Int, bits: Int) -> Int {
+  opaque
+  if 0 <= bits <= 52 and 0 <= n < 1 << bits { reversed(n, bits) } else { 0 }
+}
+
+// The value of a listing's counter that leads to a block, and to an item's block.
+spec fn Table.block_turn(self, block: Int) -> Int {
+  opaque
+  if 0 <= block < @layout.blocks { mirrored(block, @counter_bits()) } else { 0 }
+}
+
+spec fn Table.turn_of(self, index: Int) -> Int { @block_turn(@model.home(index) / 64) }
+
+// Says that `homes` has a bit for each of a block's homes that's above `last`.
+spec fn Table.has_homes_above(self, homes: u64, block: Int, last: Int) -> Bool {
+  every k in 0..64 {
+    has_bit(homes, k) == (64 * block + k > last and @model.is_home(64 * block + k))
+  }
+}
+
+// Says what a listing's fields mean, while it's inside a block.
+spec fn is_cursor(
+  table: Table,
+  counter: Int,
+  homes: u64,
+  home: Int,
+  slot: Int,
+  is_in_run: Bool,
+) -> Bool {
+  model = table.model
+  index = model.rank(slot)
+  last = model.home(index - 1)
+  counter >= 0
+    and ((homes == 0 and not is_in_run)
+      or (0 <= home < model.slots()
+        and 0 <= slot <= model.slots()
+        and table.block_turn(home / 64) < counter
+        and table.has_homes_above(homes, home / 64, last)
+        and 64 * (home / 64) <= model.home(index)
+        and if is_in_run {
+          last == home and model.home(index) == home and model.is_taken(slot)
+        } else {
+          last != model.home(index)
+        }))
+}
+
+// Says that the item at `index` is in a later block, or is further on in this one.
+spec fn Entries.is_pending(self, index: Int) -> Bool {
+  model = @table.model
+  @table.turn_of(index) >= @counter
+    or ((@is_in_run or @homes != 0)
+      and index >= model.rank(@slot)
+      and model.home(index) / 64 == @home / 64)
+}
+
+spec fn Entries.has_same_pending(self, other: Entries) -> Bool {
+  every i in 0..@table.size { @is_pending(i) == other.is_pending(i) }
+}
+
+// Says that the block's next item is in `slot`.
+spec fn Entries.is_next_slot(self, slot: Int) -> Bool {
+  model = @table.model
+  0 <= slot < model.slots()
+    and model.is_taken(slot)
+    and model.rank(slot) == model.rank(@slot)
+    and (@is_in_run
+      or (@homes != 0
+        and model.home(model.rank(slot)) == 64 * (@home / 64) + @homes.trailing_zeros()))
+}
+
+proof fn reversing_twice(n: Int, bits: Int) {
+  require 0 <= bits <= 52, 0 <= n < 1 << bits
+  claim 0 <= reversed(n, bits) < 1 << bits and reversed(reversed(n, bits), bits) == n by {
+    cases bits
+  }
+}
+
+proof fn mirroring_twice(n: Int, bits: Int) {
+  require 0 <= bits <= 52, 0 <= n < 1 << bits
+  claim 0 <= mirrored(n, bits) < 1 << bits and mirrored(mirrored(n, bits), bits) == n
+
+  reversing_twice(n, bits)
+}
+
+proof fn turns_are_counted(table: Table) {
+  require table.is_valid()
+  claim every i in 0..table.size { 0 <= table.turn_of(i) < 1 << table.counter_bits() } by {
+    homes_grow(table.model, i, i)
+    mirroring_twice(table.model.home(i) / 64, table.counter_bits())
+  }
+}
+
+proof fn turn_is_own(table: Table, block: Int, turn: Int) {
+  require 0 <= block < table.layout.blocks, 0 <= turn < 1 << table.counter_bits()
+  claim (table.block_turn(block) == turn) == (block == mirrored(turn, table.counter_bits()))
+
+  prove table.layout.blocks <= 1 << table.counter_bits()
+
+  mirroring_twice(block, table.counter_bits())
+  mirroring_twice(turn, table.counter_bits())
+}
+
+proof fn block_has_turn(table: Table, turn: Int) {
+  require table.is_valid(), 0 <= turn < 1 << table.counter_bits()
+
+  spec block = mirrored(turn, table.counter_bits())
+  claim block >= 0 and (block >= table.layout.blocks or table.block_turn(block) == turn)
+  claim every i in 0..table.size {
+    table.model.home(i) / 64 < table.layout.blocks
+      and (table.turn_of(i) == turn) == (table.model.home(i) / 64 == block)
+  } by {
+    homes_grow(table.model, i, i)
+    turn_is_own(table, table.model.home(i) / 64, turn)
+  }
+
+  mirroring_twice(turn, table.counter_bits())
+  if block < table.layout.blocks { turn_is_own(table, block, turn) }
+}
+
+proof fn block_has_homes(table: Table, block: Int) {
+  require table.is_valid(), 0 <= block < table.layout.blocks
+
+  spec homes = table.words[table.homes_at() / 64 + block]
+  claim table.has_homes_above(homes, block, -1)
+  claim every i in 0..table.size { homes != 0 or table.model.home(i) / 64 != block } by {
+    homes_grow(table.model, i, i)
+    prove table.model.home(i) / 64 != block or has_bit(homes, table.model.home(i) - 64 * block)
+  }
+
+  rows_are_words(table, block)
+}
+
+proof fn enters_block(table: Table, block: Int, homes: u64, place: Place) {
+  spec model = table.model
+  spec home = 64 * block + homes.trailing_zeros()
+  spec index = model.rank(place.slot)
+
+  require table.is_valid(),
+    0 <= block < table.layout.blocks,
+    homes != 0,
+    table.has_homes_above(homes, block, -1)
+  require table.is_run_of(home, place), place.slot == place.run_start, not place.is_found
+
+  claim place.slot < model.slots() and model.is_taken(place.slot) and model.home(index) == home
+  claim model.home(index - 1) < 64 * block
+  claim every i in 0..index { model.home(i) < 64 * block } by { homes_grow(model, i, index - 1) }
+
+  lowest_bit(homes)
+  table_slot_facts(table, home)
+  run_has_home(table, Address { home, remainder: 0 }, place)
+  homes_grow(model, index - 1, index - 1)
+  prove model.home(index - 1) < 64 * block by {
+    prove not has_bit(homes, model.home(index - 1) - 64 * block)
+  }
+}
+
+proof fn finds_next_run(entries: Entries, slot: Int) {
+  spec table = entries.table
+  spec model = table.model
+
+  require not entries.is_in_run, entries.homes != 0
+  require is_next_set(table.words, table.starts_at() + entries.slot, table.starts_at() + slot)
+
+  claim entries.is_next_slot(slot)
+
+  spec index = model.rank(entries.slot)
+  spec first = 64 * (entries.home / 64)
+  spec home = first + entries.homes.trailing_zeros()
+  lowest_bit(entries.homes)
+  rank_is_index(model, entries.slot)
+  homes_grow(model, index - 1, index)
+  no_home_between(model, index)
+  prove every other in model.home(index - 1) + 1..home { not table.home_bit(other) } by {
+    table_slot_facts(table, other)
+    prove not has_bit(entries.homes, other - first)
+  }
+
+  next_run(table, entries.slot, slot, home)
+  ranks_grow(model, entries.slot, slot)
+  if model.rank(slot) > index { homes_grow(model, index, model.rank(slot) - 1) }
+}
+
+proof fn cursor_moves_on(ready: Entries, slot: Int, homes: u64, home: Int, is_in_run: Bool) {
+  spec table = ready.table
+  spec model = table.model
+  spec index = model.rank(slot)
+
+  require ready.is_next_slot(slot), home == model.home(index)
+  require homes == if ready.is_in_run { ready.homes } else { ready.homes & (ready.homes - 1) }
+  require is_in_run
+    == (slot + 1 < model.slots()
+      and not table.cell(slot + 1).is_start
+      and table.cell(slot + 1).remainder != 0)
+
+  claim is_cursor(table, ready.counter, homes, home, slot + 1, is_in_run)
+  claim home / 64 == ready.home / 64
+    and model.rank(slot + 1) == index + 1
+    and 0 <= index < table.size
+  claim every i in index + 1..table.size {
+    is_in_run or homes != 0 or model.home(i) / 64 != home / 64
+  } by {
+    homes_grow(model, index + 1, i)
+    homes_grow(model, i, i)
+    prove is_in_run
+      or model.home(i) / 64 != home / 64
+      or has_bit(homes, model.home(i) - 64 * (home / 64))
+  }
+
+  slot_facts(model, slot)
+  homes_grow(model, index, index + 1)
+  if slot + 1 < model.slots() {
+    table_slot_facts(table, slot + 1)
+    slot_facts(model, slot + 1)
+  }
+
+  prove is_in_run == (model.home(index + 1) == home)
+  if not ready.is_in_run { lowest_bit(ready.homes) }
+  prove home / 64 == ready.home / 64
+  prove table.has_homes_above(homes, home / 64, home)
+}
+
+proof fn gives_one_entry(before: Entries, ready: Entries, after: Entries, slot: Int) {
+  spec table = before.table
+  spec items = table.model.items
+  spec index = table.model.rank(slot)
+
+  require identical(ready.table, table),
+    identical(after.table, table),
+    ready.is_next_slot(slot),
+    0 <= index < items.size
+  require before.is_pending(index)
+  require every i in 0..items.size { after.is_pending(i) == (before.is_pending(i) and i != index) }
+
+  spec item = items[index]
+  claim table.layout.key_at(item.address) == item.key
+    and table.cell(slot) == table.model.item_cell(index)
+  claim before.to_come(item.key) == item.value
+  claim every key: u64 {
+    after.to_come(key) == if key == item.key { none } else { before.to_come(key) }
+  } by {
+    unfold after.to_come(key)
+    unfold before.to_come(key)
+  }
+
+  table_slot_facts(table, slot)
+  slot_facts(table.model, slot)
+  item_comes_back(table, index)
+  key_comes_back(table.layout, item.key)
+  keys_are_distinct(table)
+  value_is_items(items, index)
+}
+
+proof fn all_are_pending(entries: Entries) {
+  require entries.counter == 0
+  claim every key: u64 { entries.to_come(key) == entries.table.value_of(key) }
+
+  turns_are_counted(entries.table)
+  prove every i in 0..entries.table.size { entries.is_pending(i) }
+}
