@@ -4,9 +4,11 @@
 pub module
 
 import ./bit_array { mask }
-import ./layout { Address, largest_within, Layout }
+import ./layout {
+  Address, key_comes_back, largest_within, Layout, more_blocks_cost_more, more_blocks_hold_more,
+}
 import ./scramble
-import ./slots { Table }
+import ./slots { place_has_value, Table, wide_keys_are_absent }
 
 // How wide a key is. A key of n bits is a number below 2^n.
 pub type KeyBits = scramble.KeyBits
@@ -39,9 +41,37 @@ Refusal is Shown {
 // `largest` is the layout that the table ends with, if it grows as far as `max_bytes` allows.
 pub type ExactSet { table: Table, largest: Layout, max_bytes: Size }
   claim @table.bytes() <= @max_bytes and @largest.bytes() <= @max_bytes
-  claim @table.layout.key_bits == @largest.key_bits
-    and @table.layout.value_bits == @largest.value_bits
+  claim @table.layout.is_step_to(@largest)
+  claim @table.is_valid() and 0 <= @table.size <= @table.layout.capacity()
+  // A slot takes its remainder, its value and two bits, and there's no padding.
+  claim 8 * @table.bytes()
+    == @table.layout.slots() * (@table.layout.remainder_bits + @table.layout.value_bits + 2)
   claim every method { @max_bytes == old @max_bytes and @largest == old @largest }
+
+// The claims describe a set by this: a key's value, or none if the set doesn't have the key.
+pub spec fn ExactSet.value_of(self, key: u64) -> u64? { @table.value_of(key) }
+
+// Says that one key now has this value, or is absent, and that every other is as it was.
+pub spec fn ExactSet.differs_only_at(self, before: ExactSet, key: u64, value: u64?) -> Bool {
+  every other: u64 {
+    @value_of(other) == if other == key { value } else { before.value_of(other) }
+  }
+}
+
+// How many keys the set can hold before it next grows.
+pub spec fn ExactSet.room(self) -> Int { @table.layout.capacity() }
+
+// Why `insert` or `put` would refuse a key and a value, if they would.
+pub spec fn ExactSet.refusal_of(self, key: u64, value: u64) -> Refusal? {
+  if Int(key) >= 1 << @largest.key_bits { return :key_too_wide }
+  if Int(value) >= 1 << @largest.value_bits { return :value_too_wide }
+  if @value_of(key) is none and @size() == @max_keys() { :full } else { none }
+}
+
+// Says that the table is no larger than it was, unless its keys wouldn't have fitted.
+pub spec fn ExactSet.grew_only_if_full(self, before: ExactSet) -> Bool {
+  @size() > before.room() or (@room() == before.room() and @bytes() == before.bytes())
+}
 
 // Makes an empty set. Its table starts small and grows as keys arrive, but never takes more than
 // `max_bytes`, even while it's growing. The default is more than any machine has.
@@ -52,6 +82,10 @@ pub fn ExactSet.new(
 ) -> ExactSet fails TooLittleMemory {
   claim if fails { max_bytes < 1000 }
   claim if succeeds { result.size() == 0 and result.max_bytes == max_bytes }
+  claim if succeeds {
+    every key: u64 { result.value_of(key) is none }
+  }
+
   claim if succeeds {
     result.largest.key_bits == key_bits and result.largest.value_bits == value_bits
   }
@@ -72,6 +106,7 @@ pub fn ExactSet.max_keys(self) -> Int { @largest.capacity() }
 pub fn ExactSet.bytes(self) -> Int { @table.bytes() }
 
 pub fn ExactSet.has(self, key: u64) -> Bool {
+  claim result == (@value_of(key) is not none)
   claim never allocates
 
   @slot_of(key) is not none
@@ -79,12 +114,14 @@ pub fn ExactSet.has(self, key: u64) -> Bool {
 
 // Returns a key's value, or none if the set doesn't have the key.
 pub fn ExactSet.get(self, key: u64) -> u64? {
+  claim result == @value_of(key)
   claim never allocates
 
   @table.value(try @slot_of(key))
 }
 
 inline fn ExactSet.slot_of(self, key: u64) -> Int? {
+  proof wide_keys_are_absent(@table, key)
   if key > mask(@table.layout.key_bits) { return none }
   @table.find(proof_only(key), @address_of(key))
 }
@@ -95,6 +132,11 @@ pub fn ExactSet.prefetch(self, key: u64) { _ = @address_of(key) }
 
 // Returns where to search for a key, and starts to load that part of the table.
 inline fn ExactSet.address_of(self, key: u64) -> Address {
+  claim if key <= mask(@table.layout.key_bits) {
+    @table.layout.is_address_of(key, result) and @table.layout.has_address(result)
+  }
+
+  proof if key <= mask(@table.layout.key_bits) { key_comes_back(@table.layout, key) }
   address = @table.layout.address_of(key)
   @table.prefetch(address.home)
   address
@@ -102,39 +144,70 @@ inline fn ExactSet.address_of(self, key: u64) -> Address {
 
 // Adds a key, and returns whether it's new. A key that's already there keeps the value that it has.
 pub fn ExactSet.insert(edit self, key: u64, value: u64 = 0) -> ignorable Bool fails Refusal {
-  claim if fails { identical(self, old self) }
-  claim if fails {
-    not (old self).fits(key, value) or old @size() >= @max_keys()
+  spec previous = (old self).value_of(key)
+  claim if (old self).refusal_of(key, value) is some(why) {
+    fails refusal and refusal == why
+  } else {
+    succeeds
   }
 
-  claim if not (old self).fits(key, value) { fails }
+  claim if fails { identical(self, old self) }
+  claim if succeeds { @differs_only_at(old self, key, previous else value) }
+  claim if succeeds {
+    result == (previous is none) and @size() == old @size() + Int(result)
+  }
+
+  claim @grew_only_if_full(old self)
 
   @add(key, value) is none
 }
 
 // Adds a key, or replaces its value if it's already there.
 pub fn ExactSet.put(edit self, key: u64, value: u64) fails Refusal {
-  claim if fails { identical(self, old self) }
-  claim if fails {
-    not (old self).fits(key, value) or old @size() >= @max_keys()
+  claim if (old self).refusal_of(key, value) is some(why) {
+    fails refusal and refusal == why
+  } else {
+    succeeds
   }
 
-  claim if not (old self).fits(key, value) { fails }
+  claim if fails { identical(self, old self) }
+  claim if succeeds { @differs_only_at(old self, key, value) }
+  claim if succeeds {
+    @size() == old @size() + Int((old self).value_of(key) is none)
+  }
+
+  claim @grew_only_if_full(old self)
 
   if @add(key, value) is some(slot) { @table.replace_value(proof_only(key), slot, value) }
 }
 
-spec fn ExactSet.fits(self, key: u64, value: u64) -> Bool {
-  Int(key) < 1 << @largest.key_bits and Int(value) < 1 << @largest.value_bits
-}
-
 // Adds a key, unless it's already there. In that case, it returns the key's slot.
 inline fn ExactSet.add(edit self, key: u64, value: u64) -> Int? fails Refusal {
+  claim if (old self).refusal_of(key, value) is some(why) {
+    fails refusal and refusal == why
+  } else {
+    succeeds
+  }
+
+  claim if fails { identical(self, old self) }
+  claim if succeeds {
+    if result is some(slot) {
+      identical(self, old self) and @value_of(key) is not none and @table.is_slot_of(key, slot)
+    } else {
+      (old self).value_of(key) is none
+        and @differs_only_at(old self, key, value)
+        and @size() == old @size() + 1
+    }
+  }
+
+  claim @grew_only_if_full(old self)
+
   if key > mask(@table.layout.key_bits) { fail :key_too_wide }
   if value > mask(@table.layout.value_bits) { fail :value_too_wide }
 
   address = @address_of(key)
   place = @table.place_of(address)
+  proof place_has_value(@table, key, address, place)
   if place.is_found { return place.slot }
   if @table.size == @table.layout.capacity() {
     @grow_and_add(key, value)
@@ -146,20 +219,39 @@ inline fn ExactSet.add(edit self, key: u64, value: u64) -> Int? fails Refusal {
 }
 
 fn ExactSet.grow_and_add(edit self, key: u64, value: u64) fails Refusal {
+  proved require key <= mask(@largest.key_bits) and @value_of(key) is none
+  claim if old @size() == @max_keys() {
+    fails :full and identical(self, old self)
+  } else {
+    succeeds
+  }
+
+  claim if succeeds {
+    @differs_only_at(old self, key, value) and @size() == old @size() + 1
+  }
+
   @reserve(@table.size + 1)
   address = @address_of(key)
-  @table.insert(proof_only(key), address, @table.place_of(address), value)
+  place = @table.place_of(address)
+  proof place_has_value(@table, key, address, place)
+  @table.insert(proof_only(key), address, place, value)
 }
 
 // Grows the table now, so that it holds `count` keys in all without growing again. It fails with
 // `:full` if that's more than `max_keys()`.
 pub fn ExactSet.reserve(edit self, count: Int) fails Refusal {
-  claim if fails { identical(self, old self) and count > @max_keys() }
+  claim if count > @max_keys() { fails :full } else { succeeds and @room() >= count }
+  claim if fails or count <= old @room() { identical(self, old self) }
+  claim @size() == old @size() and every key: u64 { @value_of(key) == (old self).value_of(key) }
+  claim before Table.grow(_, _, room_bytes) { room_bytes <= old @max_bytes }
 
   if count <= @table.layout.capacity() { return }
   if count > @max_keys() { fail :full }
   larger = @largest.step_for(count)
   room = if should_set_aside_all(larger.bytes(), @max_bytes) { @largest } else { larger }
+  proof more_blocks_cost_more(larger, @largest)
+  proof if larger.blocks <= @table.layout.blocks { more_blocks_hold_more(larger, @table.layout) }
+  proof more_blocks_cost_more(@table.layout, larger)
   @table.grow(larger, room.bytes())
 }
 
@@ -175,8 +267,11 @@ fn should_set_aside_all(table_bytes: Int, max_bytes: Size) -> Bool {
 // Removes a key and returns its value, or returns none if the set didn't have it. The room is free
 // for any other key.
 pub fn ExactSet.remove(edit self, key: u64) -> ignorable u64? {
+  claim result == (old self).value_of(key) and @differs_only_at(old self, key, none)
+  claim @size() == old @size() - Int(result is not none) and @room() == old @room()
   claim never allocates
 
+  proof wide_keys_are_absent(@table, key)
   if key > mask(@table.layout.key_bits) { return none }
   @table.remove(proof_only(key), @address_of(key))
 }
@@ -185,13 +280,37 @@ pub type Entry = slots.Entry
 pub type Entries = slots.Entries
 
 // Goes through each key and its value, in no particular order, without allocating.
-pub fn ExactSet.entries(self) -> Entries { @table.entries() }
+pub fn ExactSet.entries(self) -> Entries {
+  claim every key: u64 { result.to_come(key) == @value_of(key) }
+  claim never allocates
+
+  @table.entries()
+}
 
 pub type Keys { entries: Entries }
 
+pub spec fn Keys.will_give(self, key: u64) -> Bool { @entries.to_come(key) is not none }
+
 // Goes through each key, in no particular order, without allocating.
-pub fn ExactSet.keys(self) -> Keys { Keys { entries: @entries() } }
+pub fn ExactSet.keys(self) -> Keys {
+  claim every key: u64 { result.will_give(key) == (@value_of(key) is not none) }
+  claim never allocates
+
+  Keys { entries: @entries() }
+}
 
 pub Keys is Iterator {
-  inline fn next(edit self) -> u64? { @entries.next()?.key }
+  inline fn next(edit self) -> u64? {
+    claim if result is some(key) {
+      (old self).will_give(key)
+    } else {
+      every key: u64 { not (old self).will_give(key) }
+    }
+
+    claim every key: u64 {
+      @will_give(key) == ((old self).will_give(key) and result != key)
+    }
+
+    @entries.next()?.key
+  }
 }

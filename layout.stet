@@ -1,7 +1,7 @@
 // The arithmetic of a table: how many slots fit in some memory, and how a key is split between a
 // slot's position and its contents.
 
-part proofs/addresses
+part proofs/addresses, proofs/sizes
 
 import ./bit_array { Width, mask }
 import ./scramble { is_reversible, KeyBits, scramble, unscramble }
@@ -49,14 +49,28 @@ pub fn largest_within(key_bits: KeyBits, value_bits: Width, max_bytes: Size) -> 
   layout
 }
 
+// Says that a table can have this layout on its way to `largest`.
+pub spec fn Layout.is_step_to(self, largest: Layout) -> Bool {
+  @key_bits == largest.key_bits
+    and @value_bits == largest.value_bits
+    and @capacity() <= largest.capacity()
+    and (@blocks == largest.blocks or (@blocks < largest.blocks and u64(@blocks).is_power_of_two()))
+}
+
 // Returns the first layout that holds `count` keys, doubling from one block and ending with this
 // one.
 pub fn Layout.step_for(self, count: Int) -> Layout {
   require count <= @capacity()
+  claim result.is_step_to(self) and count <= result.capacity()
 
   var step = Layout(@key_bits, @value_bits, 1)
+  proof more_blocks_hold_more(step, self)
   while step.capacity() < count {
+    invariant step.is_step_to(self)
+    decreases @blocks - step.blocks
+
     step = Layout(@key_bits, @value_bits, min(2 * step.blocks, @blocks))
+    proof more_blocks_hold_more(step, self)
   }
 
   step

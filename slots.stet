@@ -84,6 +84,7 @@ spec fn Table.shows_model(self) -> Bool {
 
 pub fn Table.new(layout: Layout) -> Table {
   claim result.is_valid() and result.layout == layout and result.size == 0
+  claim result.bytes() == layout.bytes() and every key: u64 { result.value_of(key) is none }
 
   words = List.filled(layout.bytes() / 8, u64(0))
   table = Table { layout, size: 0, words, model: proof_only(Model.empty(layout.slots())) }
@@ -327,6 +328,7 @@ pub inline fn Table.insert(
     and @layout.is_address_of(key, address)
     and @is_place_of(address, place)
   claim @is_valid() and @size == old @size + 1 and @differs_only_at(old self, key, value)
+  claim @bytes() == old @bytes()
 
   spec before = self
   spec item = Item { key, value, address }
@@ -383,7 +385,7 @@ inline fn Table.open_slot(edit self, place: Place) -> (Int, Int) {
 // Replaces the value of the key that's in `slot`.
 pub inline fn Table.replace_value(edit self, key: ProofOnly<u64>, slot: Int, value: u64) {
   proved require @is_valid() and @is_slot_of(key, slot)
-  claim @is_valid() and @differs_only_at(old self, key, value)
+  claim @is_valid() and @differs_only_at(old self, key, value) and @bytes() == old @bytes()
 
   spec before = self
   @set_value(slot, value)
@@ -395,7 +397,7 @@ pub inline fn Table.replace_value(edit self, key: ProofOnly<u64>, slot: Int, val
 pub inline fn Table.remove(edit self, key: ProofOnly<u64>, address: Address) -> u64? {
   proved require @is_valid() and @layout.is_address_of(key, address)
   claim @is_valid() and result == (old self).value_of(key) and @differs_only_at(old self, key, none)
-  claim @size == old @size - Int(result is not none)
+  claim @size == old @size - Int(result is not none) and @bytes() == old @bytes()
 
   home = address.home
   proof homeless_key_is_absent(self, key, address)
@@ -434,7 +436,7 @@ inline fn Table.empty_slot(
   proved require @is_valid() and @model.can_remove(slot, gap) and home == @model.home(index)
   proved require is_first == (@model.home(index - 1) != home)
     and is_last == (@model.home(index + 1) != home)
-  claim @is_valid() and @size == old @size - 1
+  claim @is_valid() and @size == old @size - 1 and @bytes() == old @bytes()
   claim @differs_only_at(old self, (old self).model.items[index].key, none)
 
   spec before = self

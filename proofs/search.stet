@@ -475,3 +475,12 @@ proof fn next_run(table: Table, slot: Int, start: Int, home: Int) {
   slot_facts(model, start)
   table_slot_facts(table, model.home(model.rank(start)))
 }
+
+pub proof fn wide_keys_are_absent(table: Table, key: u64) {
+  require table.is_valid()
+  claim key <= mask(table.layout.key_bits) or table.value_of(key) is none
+
+  prove every item in table.model.items { item.key <= mask(table.layout.key_bits) } by {
+    prove table.layout.is_address_of(item.key, item.address)
+  }
+}
