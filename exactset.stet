@@ -8,7 +8,7 @@ import ./layout {
   Address, key_comes_back, largest_within, Layout, more_blocks_cost_more, more_blocks_hold_more,
 }
 import ./scramble
-import ./slots { place_has_value, Table, wide_keys_are_absent }
+import ./slots { counts_keys, place_has_value, Table, wide_keys_are_absent }
 
 // How wide a key is. A key of n bits is a number below 2^n.
 pub type KeyBits = scramble.KeyBits
@@ -98,6 +98,15 @@ pub fn ExactSet.new(
 
 // How many keys the set has.
 pub fn ExactSet.size(self) -> Int { @table.size }
+
+// That's the length of any list that has each of the set's keys once.
+pub proof fn size_counts_keys(set: ExactSet, keys: [u64]) {
+  require keys.all_distinct(key => key)
+  require every key: u64 { keys.has(key) == (set.value_of(key) is not none) }
+  claim set.size() == keys.size
+
+  counts_keys(set.table, keys)
+}
 
 // How many keys the set can hold within its limit, whichever keys they are.
 pub fn ExactSet.max_keys(self) -> Int { @largest.capacity() }

@@ -264,3 +264,16 @@ proof fn all_are_pending(entries: Entries) {
   turns_are_counted(entries.table)
   prove every i in 0..entries.table.size { entries.is_pending(i) }
 }
+
+pub proof fn counts_keys(table: Table, keys: [u64]) {
+  require table.is_valid(), keys.all_distinct(key => key)
+  require every key: u64 { keys.has(key) == (table.value_of(key) is not none) }
+  claim table.size == keys.size
+
+  spec items = table.model.items
+  keys_are_distinct(table)
+  prove every item in items { table.value_of(item.key) is not none and keys.has(item.key) }
+  pigeonhole(items, item => item.key, keys)
+  prove every key in keys { table.value_of(key) is not none }
+  pigeonhole(keys, key => key, items.map(item => item.key))
+}
