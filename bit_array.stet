@@ -36,6 +36,9 @@ pub spec fn rank(words: [u64], end: Int) -> Int {
   if end <= 0 { 0 } else { rank(words, end - 1) + Int(bit(words, end - 1)) }
 }
 
+// Says that a field can start at `at`, since there's another word after that one.
+pub spec fn can_read(words: [u64], at: Int) -> Bool { 0 <= at < 64 * (words.size - 1) }
+
 // Says that two rows differ only from `start` up to `end`.
 pub spec fn same_outside(a: [u64], b: [u64], start: Int, end: Int) -> Bool {
   a.size == b.size and every i in 0..64 * a.size { start <= i < end or bit(a, i) == bit(b, i) }
@@ -49,13 +52,17 @@ pub inline fn mask(width: Width) -> u64 {
 }
 
 pub inline fn is_set(words: [u64], at: Int) -> Bool {
+  proved require 0 <= at < 64 * words.size
   claim result == bit(words, at)
+  claim never panics
 
   ((words[at >> 6] >> (at & 63)) & 1) == 1
 }
 
 pub inline fn set(edit words: [u64], at: Int, is_on: Bool) {
+  proved require 0 <= at < 64 * words.size
   claim bit(words, at) == is_on and same_outside(words, old words, at, at + 1)
+  claim never panics
 
   set_in_word(edit words[at >> 6], at & 63, is_on)
 }
@@ -71,7 +78,9 @@ inline fn set_in_word(edit word: u64, offset: Int, is_on: Bool) {
 
 // Returns the 64 bits that begin at `at`.
 pub inline fn word_at(words: [u64], at: Int) -> u64 {
+  proved require can_read(words, at)
   claim every k in 0..64 { has_bit(result, k) == bit(words, at + k) }
+  claim never panics
 
   across(words[at >> 6], words[(at >> 6) + 1], at & 63)
 }
@@ -87,7 +96,9 @@ inline fn across(low: u64, high: u64, offset: Int) -> u64 {
 }
 
 pub inline fn read_field(words: [u64], at: Int, width: Width) -> u64 {
+  proved require can_read(words, at)
   claim result == field(words, at, width)
+  claim never panics
 
   word = word_at(words, at)
   proof low_bits(word, width)
@@ -97,7 +108,9 @@ pub inline fn read_field(words: [u64], at: Int, width: Width) -> u64 {
 
 pub inline fn write_field(edit words: [u64], at: Int, width: Width, value: u64) {
   require value <= mask(width)
+  proved require can_read(words, at)
   claim field(words, at, width) == value and same_outside(words, old words, at, at + width)
+  claim never panics
 
   offset = at & 63
   changes = read_field(words, at, width) ^ value
@@ -116,8 +129,12 @@ pub inline fn write_field(edit words: [u64], at: Int, width: Width, value: u64) 
 // Copies `count` bits from one position to another. The two ranges may overlap.
 pub fn move(edit words: [u64], source: Int, target: Int, count: Int) {
   require count >= 1
+  proved require source >= 0
+    and can_read(words, source + count - 1)
+    and 0 <= target <= 64 * words.size - count
   claim every i in target..target + count { bit(words, i) == bit(old words, i - target + source) }
   claim same_outside(words, old words, target, target + count)
+  claim never panics
 
   // The target's first and last words, which may be the same one, can be only partly written.
   first = target >> 6
@@ -150,7 +167,9 @@ pub fn move(edit words: [u64], source: Int, target: Int, count: Int) {
 }
 
 inline fn copy_word(edit words: [u64], source: Int, index: Int) {
+  proved require can_read(words, source) and 0 <= index < words.size
   claim is_moved(words, old words, 64 * index, 64 * index + 64, 64 * index - source)
+  claim never panics
 
   words[index] = word_at(words, source)
 }
@@ -158,10 +177,13 @@ inline fn copy_word(edit words: [u64], source: Int, index: Int) {
 // Writes a field that's within one word.
 inline fn write_short_field(edit words: [u64], at: Int, width: Width, value: u64) {
   proved require at % 64 + width <= 64 and every k in width..64 { not has_bit(value, k) }
+  proved require 0 <= at < 64 * words.size
   claim words.size == old words.size
   claim every i in 0..64 * words.size {
     bit(words, i) == if at <= i < at + width { has_bit(value, i - at) } else { bit(old words, i) }
   }
+
+  claim never panics
 
   write_in_word(edit words[at >> 6], at & 63, width, value)
 }
@@ -182,11 +204,15 @@ inline fn write_in_word(edit word: u64, offset: Int, width: Width, value: u64) {
 
 // Copies whole words, as `move` does bits.
 pub inline fn move_words(edit words: [u64], source: Int, target: Int, count: Int) {
+  proved require count >= 0
+    and 0 <= source <= words.size - count
+    and 0 <= target <= words.size - count
   claim every i in 64 * target..64 * (target + count) {
     bit(words, i) == bit(old words, i - 64 * target + 64 * source)
   }
 
   claim same_outside(words, old words, 64 * target, 64 * (target + count))
+  claim never panics
 
   words.copy_items(source, target, count)
 }
@@ -194,8 +220,10 @@ pub inline fn move_words(edit words: [u64], source: Int, target: Int, count: Int
 // Clears the bits from `start` up to `end`.
 pub fn clear(edit words: [u64], start: Int, end: Int) {
   require start <= end, end % 64 == 0
+  proved require start >= 0 and end <= 64 * words.size
   claim every i in start..end { not bit(words, i) }
   claim same_outside(words, old words, start, end)
+  claim never panics
 
   proof if start >= 0 and start < 64 * words.size { low_bits(words[start >> 6], start & 63) }
   if start % 64 != 0 { words[start >> 6] &= mask(start & 63) }
@@ -204,7 +232,9 @@ pub fn clear(edit words: [u64], start: Int, end: Int) {
 
 // Returns the position of the first set bit at or after `start`. There has to be one.
 pub inline fn next_set(words: [u64], start: Int) -> Int {
+  proved require start >= 0 and any i in start..64 * words.size { bit(words, i) }
   claim start <= result and bit(words, result) and every i in start..result { not bit(words, i) }
+  claim never panics
 
   var index = start >> 6, word = words[start >> 6] & ~mask(start & 63)
   proof high_bits(words[index], start & 63)
@@ -215,6 +245,7 @@ pub inline fn next_set(words: [u64], start: Int) -> Int {
     }
 
     invariant every i in start..64 * index { not bit(words, i) }
+    decreases words.size - index
 
     proof zero_has_no_bits()
     prove every i in max(start, 64 * index)..64 * index + 64 {
@@ -235,7 +266,9 @@ pub inline fn next_set(words: [u64], start: Int) -> Int {
 
 // Returns the position of the last set bit before `end`. There has to be one.
 pub inline fn previous_set(words: [u64], end: Int) -> Int {
+  proved require end <= 64 * words.size and any i in 0..end { bit(words, i) }
   claim result < end and bit(words, result) and every i in result + 1..end { not bit(words, i) }
+  claim never panics
 
   last = end - 1
   var index = last >> 6, word = words[last >> 6] & mask((last & 63) + 1)
@@ -247,6 +280,7 @@ pub inline fn previous_set(words: [u64], end: Int) -> Int {
     }
 
     invariant every i in 64 * index + 64..end { not bit(words, i) }
+    decreases index
 
     proof zero_has_no_bits()
     prove every i in 64 * index..min(end, 64 * index + 64) {
@@ -268,7 +302,9 @@ pub inline fn previous_set(words: [u64], end: Int) -> Int {
 // Returns the position of the `n`th set bit before `end`, where the nearest is the first.
 pub inline fn nth_set_before(words: [u64], end: Int, n: Int) -> Int {
   require n >= 1
+  proved require 0 < end <= 64 * words.size and n <= rank(words, end)
   claim result < end and bit(words, result) and rank(words, end) - rank(words, result) == n
+  claim never panics
 
   last = end - 1
   var index = last >> 6, word = words[last >> 6] & mask((last & 63) + 1)
@@ -277,7 +313,8 @@ pub inline fn nth_set_before(words: [u64], end: Int, n: Int) -> Int {
   while passed < n {
     invariant 0 <= index <= last >> 6 and word == words[index] & mask(min(end - 64 * index, 64))
     invariant passed == rank(words, end) - rank(words, 64 * index)
-    invariant passed - word.count_ones() < n
+    invariant passed - word.count_ones() < n and passed <= end - 64 * index
+    decreases index
 
     index -= 1
     word = words[index]
@@ -308,6 +345,7 @@ const select_in_byte: SelectTable = List.filled_by(256 * 8, entry => {
 inline fn select(word: u64, lower: Int) -> Int {
   proved require 0 <= lower < word.count_ones()
   claim has_bit(word, result) and (word & mask(result)).count_ones() == lower
+  claim never panics
 
   totals = running_totals(word)
   prove every i in 0..7 { byte_at(totals, i) <= byte_at(totals, i + 1) } by {

@@ -90,6 +90,9 @@ pub fn ExactSet.new(
     result.largest.key_bits == key_bits and result.largest.value_bits == value_bits
   }
 
+  claim never panics
+  claim terminates
+
   largest = largest_within(key_bits, value_bits, max_bytes)
     else fail TooLittleMemory { max_bytes, needed_bytes: Layout(key_bits, value_bits, 1).bytes() }
 
@@ -116,6 +119,8 @@ pub fn ExactSet.bytes(self) -> Int { @table.bytes() }
 
 pub fn ExactSet.has(self, key: u64) -> Bool {
   claim result == (@value_of(key) is not none)
+  claim never panics
+  claim terminates
   claim never allocates
 
   @slot_of(key) is not none
@@ -124,6 +129,8 @@ pub fn ExactSet.has(self, key: u64) -> Bool {
 // Returns a key's value, or none if the set doesn't have the key.
 pub fn ExactSet.get(self, key: u64) -> u64? {
   claim result == @value_of(key)
+  claim never panics
+  claim terminates
   claim never allocates
 
   @table.value(try @slot_of(key))
@@ -137,7 +144,11 @@ inline fn ExactSet.slot_of(self, key: u64) -> Int? {
 
 // Says that a call with this key is coming soon. A large table spends most of its time waiting for
 // memory, so prefetching several keys before using them saves time. It never changes an answer.
-pub fn ExactSet.prefetch(self, key: u64) { _ = @address_of(key) }
+pub fn ExactSet.prefetch(self, key: u64) {
+  claim never panics
+
+  _ = @address_of(key)
+}
 
 // Returns where to search for a key, and starts to load that part of the table.
 inline fn ExactSet.address_of(self, key: u64) -> Address {
@@ -167,6 +178,8 @@ pub fn ExactSet.insert(edit self, key: u64, value: u64 = 0) -> ignorable Bool fa
   }
 
   claim @grew_only_if_full(old self)
+  claim never panics
+  claim terminates
 
   @add(key, value) is none
 }
@@ -186,6 +199,8 @@ pub fn ExactSet.put(edit self, key: u64, value: u64) fails Refusal {
   }
 
   claim @grew_only_if_full(old self)
+  claim never panics
+  claim terminates
 
   if @add(key, value) is some(slot) { @table.replace_value(proof_only(key), slot, value) }
 }
@@ -228,7 +243,9 @@ inline fn ExactSet.add(edit self, key: u64, value: u64) -> Int? fails Refusal {
 }
 
 fn ExactSet.grow_and_add(edit self, key: u64, value: u64) fails Refusal {
-  proved require key <= mask(@largest.key_bits) and @value_of(key) is none
+  proved require key <= mask(@largest.key_bits)
+    and value <= mask(@largest.value_bits)
+    and @value_of(key) is none
   claim if old @size() == @max_keys() {
     fails :full and identical(self, old self)
   } else {
@@ -253,6 +270,8 @@ pub fn ExactSet.reserve(edit self, count: Int) fails Refusal {
   claim if fails or count <= old @room() { identical(self, old self) }
   claim @size() == old @size() and every key: u64 { @value_of(key) == (old self).value_of(key) }
   claim before Table.grow(_, _, room_bytes) { room_bytes <= old @max_bytes }
+  claim never panics
+  claim terminates
 
   if count <= @table.layout.capacity() { return }
   if count > @max_keys() { fail :full }
@@ -278,6 +297,8 @@ fn should_set_aside_all(table_bytes: Int, max_bytes: Size) -> Bool {
 pub fn ExactSet.remove(edit self, key: u64) -> ignorable u64? {
   claim result == (old self).value_of(key) and @differs_only_at(old self, key, none)
   claim @size() == old @size() - Int(result is not none) and @room() == old @room()
+  claim never panics
+  claim terminates
   claim never allocates
 
   proof wide_keys_are_absent(@table, key)
@@ -319,6 +340,9 @@ pub Keys is Iterator {
     claim every key: u64 {
       @will_give(key) == ((old self).will_give(key) and result != key)
     }
+
+    claim never panics
+    claim terminates
 
     @entries.next()?.key
   }

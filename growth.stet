@@ -15,6 +15,7 @@ pub fn Table.grow(edit self, larger: Layout, room_bytes: Int) {
   proved require @is_valid() and @layout.can_grow_to(larger) and @bytes() == @layout.bytes()
   claim @is_valid() and @layout == larger and @bytes() == larger.bytes()
   claim every key: u64 { @value_of(key) == (old self).value_of(key) }
+  claim never panics
 
   spec before = self
   @words.reserve_exact(room_bytes / 8 - @words.size)
@@ -36,10 +37,12 @@ fn Table.pack(edit self, larger: Layout) {
   proved require @can_pack(larger)
   claim @has_packed(old self, larger, @size) and @has_mixed_homes(old self, larger, @size)
   claim never allocates
+  claim never panics
 
   // The old homes go at the far end of the new row. A key's new home is then never beyond its old
   // one, so each old bit has been read and cleared before a new one can land on it.
   spec before = self
+  proof rows_fit(self, larger)
   new_homes = 64 * (@words.size - larger.blocks)
   old_homes = 64 * (@words.size - @layout.blocks)
   move_words(edit @words, @homes() >> 6, old_homes >> 6, @layout.blocks)
@@ -57,6 +60,7 @@ fn Table.pack(edit self, larger: Layout) {
     remainder = @remainder(slot)
     value = @value(slot)
     if @is_start(slot) {
+      proof packing_has_home(before, self, larger, slot)
       old_home = next_set(@words, old_homes + old_home + 1) - old_homes
       proof packing_finds_home(before, self, larger, slot, old_home)
       set(edit @words, old_homes + old_home, false)
@@ -64,8 +68,9 @@ fn Table.pack(edit self, larger: Layout) {
       continue
     }
 
-    address = larger.split(@layout.join(Address { home: old_home, remainder }))
     proof item_grows(before, larger, packed)
+    proof mul_monotonic(packed + 1, larger.slots(), larger.entry_bits())
+    address = larger.split(@layout.join(Address { home: old_home, remainder }))
     prove address == @model.packed(larger).items[packed].address
     set(edit @words, @starts() + packed, address.home != new_home)
     set(edit @words, new_homes + address.home, true)
@@ -82,8 +87,11 @@ fn Table.pack(edit self, larger: Layout) {
 
 inline fn write_entry(edit words: [u64], layout: Layout, slot: Int, remainder: u64, value: u64) {
   spec start = slot * layout.entry_bits()
+  proved require 0 <= start and can_read(words, start + layout.entry_bits())
+  proved require remainder <= mask(layout.remainder_bits) and value <= mask(layout.value_bits)
   claim remainder_in(words, layout, slot) == remainder and value_in(words, layout, slot) == value
   claim same_outside(words, old words, start, start + layout.entry_bits())
+  claim never panics
 
   at = slot * layout.entry_bits()
   write_field(edit words, at, layout.remainder_bits, remainder)
@@ -101,6 +109,7 @@ fn Table.adopt(edit self, larger: Layout, unpacked: ProofOnly<Table>) {
   claim @layout == larger and identical(@model, unpacked.model.packed(larger))
   claim @shows_model() and @words.size == old @words.size
   claim never allocates
+  claim never panics
 
   spec before = self
   proof rows_fit(unpacked, larger)
@@ -118,10 +127,12 @@ fn Table.adopt(edit self, larger: Layout, unpacked: ProofOnly<Table>) {
 fn Table.spread(edit self) {
   proved require @shows_model() and @model.is_spread(@size, @layout.slots())
   proved require @model.slots() == @layout.slots() and @model.items.size == @size
+  proved require @has_rows()
   claim @shows_model() and @model.is_valid() and @model.slots() == @layout.slots()
   claim @model.items == (old self).model.items and @words.size == old @words.size
   claim if (old self).model.has_distinct_homes() { @model.is_all_at_home() }
   claim never allocates
+  claim never panics
 
   spec first = self
   var home = @layout.slots(), slot = @layout.slots(), is_last_of_run = true

@@ -37,6 +37,7 @@ pub fn largest_within(key_bits: KeyBits, value_bits: Width, max_bytes: Size) -> 
   // Each doubling makes the slots a bit narrower. In between, their width stays the same.
   while not layout.has_slot_for_every_key() {
     invariant layout == Layout(key_bits, value_bits, layout.blocks) and layout.bytes() <= max_bytes
+    decreases (1 << 52) - layout.blocks
 
     doubled = Layout(key_bits, value_bits, 2 * layout.blocks)
     if doubled.bytes() > max_bytes {
@@ -116,6 +117,8 @@ pub inline fn Layout.address_of(self, key: u64) -> Address { @split(@hash_of(key
 inline fn Layout.hash_of(self, key: u64) -> u64 { scramble(key, @key_bits) <<% (64 - @key_bits) }
 
 pub inline fn Layout.key_at(self, address: Address) -> u64 {
+  proved require @can_join(address)
+
   unscramble(@join(address) >> (64 - @key_bits), @key_bits)
 }
 
@@ -133,6 +136,10 @@ pub inline fn Layout.split(self, hash: u64) -> Address {
 
 // Undoes `split`.
 pub inline fn Layout.join(self, address: Address) -> u64 {
+  proved require @can_join(address)
+  claim never panics
+
+  proof unfold @can_join(address)
   slots = u64(@slots())
   fraction = (address.remainder <<% 1) <<% (63 - @remainder_bits)
   if slots.is_power_of_two() {
@@ -143,6 +150,7 @@ pub inline fn Layout.join(self, address: Address) -> u64 {
   // The fraction lost its last bits, so this quotient is short by less than the gap between two
   // hashes. Rounding it up finds the hash.
   (quotient, rest) = u64(address.home).div_wide(fraction, slots)
+  proof rounding_fits(self, address, quotient, rest)
   unused = mask(64 - @key_bits)
   (quotient + u64(Int(rest > 0)) + unused) & ~unused
 }

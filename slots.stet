@@ -21,9 +21,9 @@ part proofs/packing
 part proofs/listing
 
 import ./bit_array {
-  move_words, one_more_bit, clear_field, high_bits, low_bits, lowest_bit, rank, rank_grows,
-  rank_in_word, rank_steps, bit, clear, field, is_set, mask, move, next_set, nth_set_before,
-  previous_set, read_field, same_field, same_outside, set, write_field,
+  can_read, field_fits, move_words, one_more_bit, clear_field, high_bits, low_bits, lowest_bit,
+  rank, rank_grows, rank_in_word, rank_steps, bit, clear, field, is_set, mask, move, next_set,
+  nth_set_before, previous_set, read_field, same_field, same_outside, set, write_field,
 }
 import ./layout {
   address_grows, larger_is_narrower, Address, key_comes_back, Layout, same_address_same_key,
@@ -59,7 +59,7 @@ pub spec fn Table.is_valid(self) -> Bool {
   @model.is_valid()
     and @model.slots() == @layout.slots()
     and @size == @model.items.size
-    and 64 * @words.size >= @homes_at() + @layout.slots()
+    and @has_rows()
     and @shows_model()
     and has_addresses(@model.items, @layout)
     and (not @layout.has_slot_for_every_key() or @model.is_all_at_home())
@@ -99,38 +99,49 @@ inline fn Table.starts(self) -> Int { @layout.slots() * @layout.entry_bits() }
 inline fn Table.homes(self) -> Int { @starts() + @layout.slots() }
 
 inline fn Table.is_start(self, slot: Int) -> Bool {
+  proved require @has_slot(slot)
   claim result == @cell(slot).is_start
+  claim never panics
 
   is_set(@words, @starts() + slot)
 }
 
 inline fn Table.is_home(self, slot: Int) -> Bool {
+  proved require @has_slot(slot)
   claim result == @home_bit(slot)
+  claim never panics
 
   is_set(@words, @homes() + slot)
 }
 
 inline fn Table.remainder(self, slot: Int) -> u64 {
-  claim result == @cell(slot).remainder
+  proved require @has_slot(slot)
+  claim result == @cell(slot).remainder and result <= mask(@layout.remainder_bits)
+  claim never panics
 
+  proof entry_is_inside(self, slot)
   read_field(@words, slot * @layout.entry_bits(), @layout.remainder_bits)
 }
 
 pub inline fn Table.value(self, slot: Int) -> u64 {
-  claim result == @cell(slot).value
+  proved require @has_slot(slot)
+  claim result == @cell(slot).value and result <= mask(@layout.value_bits)
+  claim never panics
 
+  proof entry_is_inside(self, slot)
   read_field(@words, slot * @layout.entry_bits() + @layout.remainder_bits, @layout.value_bits)
 }
 
 inline fn Table.set_value(edit self, slot: Int, value: u64) {
-  claim if 0 <= slot < @layout.slots() {
-    @has_new_cell(old self, slot, Cell { ..(old self).cell(slot), value })
-  }
+  proved require @has_slot(slot) and value <= mask(@layout.value_bits)
+  claim @has_new_cell(old self, slot, Cell { ..(old self).cell(slot), value })
+  claim never panics
 
+  proof entry_is_inside(self, slot)
   spec before = self
   at = slot * @layout.entry_bits() + @layout.remainder_bits
   write_field(edit @words, at, @layout.value_bits, value)
-  proof if 0 <= slot < @layout.slots() {
+  proof {
     entries_were_written(before, self, slot, slot + 1)
     same_field(
       @words,
@@ -143,14 +154,15 @@ inline fn Table.set_value(edit self, slot: Int, value: u64) {
 }
 
 inline fn Table.set_remainder(edit self, slot: Int, remainder: u64) {
-  claim if 0 <= slot < @layout.slots() {
-    @has_new_cell(old self, slot, Cell { ..(old self).cell(slot), remainder })
-  }
+  proved require @has_slot(slot) and remainder <= mask(@layout.remainder_bits)
+  claim @has_new_cell(old self, slot, Cell { ..(old self).cell(slot), remainder })
+  claim never panics
 
+  proof entry_is_inside(self, slot)
   spec before = self
   at = slot * @layout.entry_bits()
   write_field(edit @words, at, @layout.remainder_bits, remainder)
-  proof if 0 <= slot < @layout.slots() {
+  proof {
     entries_were_written(before, self, slot, slot + 1)
     same_field(
       @words,
@@ -163,33 +175,36 @@ inline fn Table.set_remainder(edit self, slot: Int, remainder: u64) {
 }
 
 inline fn Table.set_start(edit self, slot: Int, is_start: Bool) {
-  claim if 0 <= slot < @layout.slots() {
-    @has_new_cell(old self, slot, Cell { ..(old self).cell(slot), is_start })
-  }
+  proved require @has_slot(slot)
+  claim @has_new_cell(old self, slot, Cell { ..(old self).cell(slot), is_start })
+  claim never panics
 
   spec before = self
   set(edit @words, @starts() + slot, is_start)
-  proof if 0 <= slot { entries_are_untouched(before, self) }
+  proof entries_are_untouched(before, self)
 }
 
 inline fn Table.set_home(edit self, slot: Int, is_home: Bool) {
+  proved require @has_slot(slot)
   claim @words.size == old @words.size
-  claim if 0 <= slot < @layout.slots() {
-    every other in 0..@layout.slots() {
-      @cell(other) == (old self).cell(other)
-        and @home_bit(other) == if other == slot { is_home } else { (old self).home_bit(other) }
-    }
+  claim every other in 0..@layout.slots() {
+    @cell(other) == (old self).cell(other)
+      and @home_bit(other) == if other == slot { is_home } else { (old self).home_bit(other) }
   }
+
+  claim never panics
 
   spec before = self
   set(edit @words, @homes() + slot, is_home)
-  proof if 0 <= slot { entries_are_untouched(before, self) }
+  proof entries_are_untouched(before, self)
 }
 
 inline fn Table.set_entry(edit self, slot: Int, remainder: u64, value: u64, is_start: Bool) {
-  claim if 0 <= slot < @layout.slots() {
-    @has_new_cell(old self, slot, Cell { remainder, value, is_start })
-  }
+  proved require @has_slot(slot)
+    and remainder <= mask(@layout.remainder_bits)
+    and value <= mask(@layout.value_bits)
+  claim @has_new_cell(old self, slot, Cell { remainder, value, is_start })
+  claim never panics
 
   @set_remainder(slot, remainder)
   @set_value(slot, value)
@@ -213,13 +228,14 @@ inline fn Table.cluster_end(self, home: Int) -> (Int, Int) {
   proved require @is_valid() and 0 <= home < @layout.slots()
   claim home <= result.0 and @model.all_taken(home, result.0) and @model.ends_cluster(result.0)
   claim result.1 == @homes_before(result.0) - @homes_before(home)
+  claim never panics
 
   var ahead = ~mask(home & 63), runs = 0
   for block in home >> 6..@layout.blocks {
     spec from = max(home, 64 * block)
 
     invariant ahead == ~mask(from - 64 * block) and @model.all_taken(home, from)
-    invariant runs == @homes_before(from) - @homes_before(home)
+    invariant runs == @homes_before(from) - @homes_before(home) and 0 <= runs <= 64 * block
 
     homes = @words[(@homes() >> 6) + block] & ahead
 
@@ -228,6 +244,7 @@ inline fn Table.cluster_end(self, home: Int) -> (Int, Int) {
     proof block_candidates(self, block, from - 64 * block)
     while candidates != 0 {
       invariant @has_gaps_among(candidates, block, from)
+      decreases candidates
 
       slot = 64 * block + candidates.trailing_zeros()
       proof lowest_bit(candidates)
@@ -260,6 +277,7 @@ pub data Place {
 inline fn Table.run_of(self, home: Int) -> Place {
   proved require @is_valid() and 0 <= home < @layout.slots()
   claim @is_run_of(home, result) and result.slot == result.run_start and not result.is_found
+  claim never panics
 
   // Such a table can be one cluster from end to end, but each slot is as good as a cluster by
   // itself.
@@ -270,6 +288,7 @@ inline fn Table.run_of(self, home: Int) -> Place {
   }
 
   (cluster_end, runs) = @cluster_end(home)
+  proof has_enough_starts(self, home, cluster_end)
   slot = if runs == 0 {
     cluster_end
   } else {
@@ -283,6 +302,7 @@ inline fn Table.run_of(self, home: Int) -> Place {
 pub inline fn Table.place_of(self, address: Address) -> Place {
   proved require @is_valid() and @layout.has_address(address)
   claim @is_place_of(address, result)
+  claim never panics
 
   var place = @run_of(address.home)
   proof run_has_home(self, address, place)
@@ -290,6 +310,7 @@ pub inline fn Table.place_of(self, address: Address) -> Place {
 
   loop {
     invariant @is_run_of(address.home, place) and @is_searching(address, place)
+    decreases place.cluster_end - place.slot
 
     proof search_goes_on(self, address, place)
     remainder = @remainder(place.slot)
@@ -307,6 +328,7 @@ pub inline fn Table.place_of(self, address: Address) -> Place {
 pub inline fn Table.find(self, key: ProofOnly<u64>, address: Address) -> Int? {
   proved require @is_valid() and @layout.is_address_of(key, address)
   claim @value_of(key) == if result is some(slot) { @cell(slot).value } else { none }
+  claim never panics
 
   proof homeless_key_is_absent(self, key, address)
   if not @is_home(address.home) { return none }
@@ -327,8 +349,10 @@ pub inline fn Table.insert(
   proved require @is_valid()
     and @layout.is_address_of(key, address)
     and @is_place_of(address, place)
+  proved require value <= mask(@layout.value_bits)
   claim @is_valid() and @size == old @size + 1 and @differs_only_at(old self, key, value)
   claim @bytes() == old @bytes()
+  claim never panics
 
   spec before = self
   spec item = Item { key, value, address }
@@ -355,9 +379,12 @@ inline fn Table.open_slot(edit self, place: Place) -> (Int, Int) {
   proved require @is_valid() and @size < @layout.capacity()
   proved require 0 <= place.slot <= place.cluster_end and @model.ends_cluster(place.cluster_end)
   proved require @model.all_taken(place.slot, place.cluster_end)
+  proved require not @layout.has_slot_for_every_key()
+    or place.slot == place.cluster_end < @layout.slots()
   claim @is_vacancy_for(place, result.1)
   claim result.0 == if result.1 >= place.slot { place.slot } else { place.slot - 1 }
   claim @has_moved(old self, result.0, result.1)
+  claim never panics
 
   if place.cluster_end < @layout.slots() {
     @move_entries(place.slot, place.slot + 1, place.cluster_end - place.slot)
@@ -385,7 +412,9 @@ inline fn Table.open_slot(edit self, place: Place) -> (Int, Int) {
 // Replaces the value of the key that's in `slot`.
 pub inline fn Table.replace_value(edit self, key: ProofOnly<u64>, slot: Int, value: u64) {
   proved require @is_valid() and @is_slot_of(key, slot)
+  proved require value <= mask(@layout.value_bits)
   claim @is_valid() and @differs_only_at(old self, key, value) and @bytes() == old @bytes()
+  claim never panics
 
   spec before = self
   @set_value(slot, value)
@@ -398,6 +427,7 @@ pub inline fn Table.remove(edit self, key: ProofOnly<u64>, address: Address) -> 
   proved require @is_valid() and @layout.is_address_of(key, address)
   claim @is_valid() and result == (old self).value_of(key) and @differs_only_at(old self, key, none)
   claim @size == old @size - Int(result is not none) and @bytes() == old @bytes()
+  claim never panics
 
   home = address.home
   proof homeless_key_is_absent(self, key, address)
@@ -438,10 +468,12 @@ inline fn Table.empty_slot(
     and is_last == (@model.home(index + 1) != home)
   claim @is_valid() and @size == old @size - 1 and @bytes() == old @bytes()
   claim @differs_only_at(old self, (old self).model.items[index].key, none)
+  claim never panics
 
   spec before = self
   proof slot_facts(@model, slot)
   proof if slot + 1 < @layout.slots() { slot_facts(@model, slot + 1) }
+  prove not @layout.has_slot_for_every_key() or gap == slot
   prove is_last or slot + 1 < @layout.slots()
   if is_first {
     if is_last { @set_home(home, false) } else { @set_start(slot + 1, true) }
@@ -470,6 +502,7 @@ inline fn Table.empty_slot(
 inline fn Table.last_above_home(self, home: Int, place: Place) -> Int {
   proved require @is_valid() and @is_above_home(home, place)
   claim @model.can_remove(place.slot, result)
+  claim never panics
 
   var run_home = home, start = place.slot
   proof slot_facts(@model, start)
@@ -480,6 +513,7 @@ inline fn Table.last_above_home(self, home: Int, place: Place) -> Int {
 
     spec last_home = run_home
     spec last_start = start
+    proof has_home_above(self, run_home + 1, place.cluster_end)
     run_home = next_set(@words, @homes() + run_home + 1) - @homes()
     start = next_set(@words, @starts() + start + 1) - @starts()
     proof next_run_above(self, home, place, last_start, last_home, start, run_home)
@@ -494,6 +528,7 @@ inline fn Table.last_above_home(self, home: Int, place: Place) -> Int {
 inline fn Table.first_below_home(self, home: Int, place: Place) -> Int {
   proved require @is_valid() and @is_below_home(home, place)
   claim @model.can_remove(place.slot, result)
+  claim never panics
 
   var slot = home - 1, start = place.run_start
   proof first_run_below(self, home, place)
@@ -505,6 +540,7 @@ inline fn Table.first_below_home(self, home: Int, place: Place) -> Int {
     proof table_slot_facts(self, slot)
     proof passes_slot(self, place, start, slot)
     if @is_home(slot) {
+      proof has_start_below(self, start)
       start = previous_set(@words, @starts() + start) - @starts()
       proof previous_run_below(self, place, last_start, slot, start)
     }
@@ -518,22 +554,26 @@ inline fn Table.first_below_home(self, home: Int, place: Place) -> Int {
 
 // Start bits go with their entries, while home bits stay with their slots.
 inline fn Table.move_entries(edit self, source: Int, target: Int, count: Int) {
-  claim if @has_slots(source, count) and @has_slots(target, count) {
-    @has_same_homes(old self) and every slot in 0..@layout.slots() {
-      @cell(slot) == (old self).cell(
-        if target <= slot < target + count { slot - target + source } else { slot }
-      )
-    }
+  proved require @has_rows() and @has_slots(source, count) and @has_slots(target, count)
+  proved require count == 0 or not @layout.has_slot_for_every_key()
+  claim @has_same_homes(old self) and every slot in 0..@layout.slots() {
+    @cell(slot) == (old self).cell(
+      if target <= slot < target + count { slot - target + source } else { slot }
+    )
   }
+
+  claim never panics
 
   if count == 0 { return }
   spec before = self
   width = @layout.entry_bits()
   starts = @starts()
+  proof entries_are_inside(self, source, count)
+  proof entries_are_inside(self, target, count)
   move(edit @words, source * width, target * width, count * width)
   spec halfway = self
   move(edit @words, starts + source, starts + target, count)
-  proof if @has_slots(source, count) and @has_slots(target, count) {
+  proof {
     entries_were_moved(before, halfway, source, target, count)
     entries_are_untouched(halfway, self)
   }
@@ -588,10 +628,14 @@ pub Entries is Iterator {
       every key: u64 { (old self).to_come(key) is none and @to_come(key) is none }
     }
 
+    claim never panics
+    claim terminates
+
     spec before = self
     var slot = @slot
     if not @is_in_run {
       if @homes != 0 {
+        proof has_later_home(self)
         slot = next_set(@table.words, @table.starts() + slot) - @table.starts()
         proof finds_next_run(self, slot)
       } else if @enter_next_block() {
@@ -627,6 +671,8 @@ fn Entries.enter_next_block(edit self) -> Bool {
     every i in 0..@table.size { not @is_pending(i) }
   }
 
+  claim never panics
+
   spec before = self
   blocks = @table.layout.blocks
   counter_bits = u64(blocks - 1).bit_width()
@@ -656,7 +702,12 @@ fn Entries.enter_next_block(edit self) -> Bool {
 }
 
 // Reverses the order of a number's lowest bits.
-inline fn reversed(n: Int, bits: Int) -> Int { Int((u64(n).reverse_bits() >> 1) >> (63 - bits)) }
+inline fn reversed(n: Int, bits: Int) -> Int {
+  proved require n >= 0 and 0 <= bits < 64
+  claim never panics
+
+  Int((u64(n).reverse_bits() >> 1) >> (63 - bits))
+}
 
 inline fn Table.continues_run(self, slot: Int) -> Bool {
   slot < @layout.slots() and not @is_start(slot) and @remainder(slot) != 0

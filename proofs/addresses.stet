@@ -11,7 +11,7 @@ pub proof fn key_comes_back(layout: Layout, key: u64) {
 
   spec address = layout.address_of(key)
   claim 0 <= address.home < layout.slots() and address.remainder <= mask(layout.remainder_bits)
-  claim layout.key_at(address) == key
+  claim layout.can_join(address) and layout.key_at(address) == key
 
   hash_has_key(layout, key)
   split_is_spot(layout, layout.hash_of(key))
@@ -52,7 +52,7 @@ pub proof fn address_grows(
   require layout.can_grow_to(larger),
     layout.is_address_of(key, before),
     larger.is_address_of(key, after)
-  claim larger.split(layout.join(before)) == after
+  claim layout.can_join(before) and larger.split(layout.join(before)) == after
   claim larger.has_address(after) and after.home - before.home <= larger.slots() - layout.slots()
 
   spec hash = layout.hash_of(key)
@@ -115,6 +115,33 @@ spec fn Layout.spot(self, address: Address) -> Int {
   address.home * (1 << 64) + Int((address.remainder <<% 1) <<% (63 - @remainder_bits))
 }
 
+// Says that an address is inside the table, and that rounding up to its hash doesn't overflow.
+pub spec fn Layout.can_join(self, address: Address) -> Bool {
+  opaque
+  0 <= address.home < @slots() and @spot(address) <= ((1 << 64) - @hash_gap()) * @slots()
+}
+
+proof fn split_can_be_joined(layout: Layout, hash: u64) {
+  require layout.is_hash(hash)
+  claim layout.can_join(layout.split(hash))
+
+  split_is_spot(layout, hash)
+  rounds_up_to(hash, hash, 64 - layout.key_bits)
+  mul_monotonic(hash, (1 << 64) - layout.hash_gap(), layout.slots())
+}
+
+proof fn rounding_fits(layout: Layout, address: Address, quotient: Int, rest: Int) {
+  require layout.can_join(address),
+    0 <= rest < layout.slots(),
+    quotient * layout.slots() + rest == layout.spot(address)
+  claim quotient + Int(rest > 0) + layout.hash_gap() <= 1 << 64
+
+  spec limit = (1 << 64) - layout.hash_gap()
+  if quotient + Int(rest > 0) > limit {
+    mul_monotonic(limit + 1, quotient + Int(rest > 0), layout.slots())
+  }
+}
+
 proof fn hash_has_key(layout: Layout, key: u64) {
   require key <= mask(layout.key_bits)
   claim layout.is_hash(layout.hash_of(key))
@@ -162,8 +189,9 @@ proof fn gap_exceeds_dropped(layout: Layout) {
 
 proof fn join_undoes_split(layout: Layout, hash: u64) {
   require layout.is_hash(hash)
-  claim layout.join(layout.split(hash)) == hash
+  claim layout.can_join(layout.split(hash)) and layout.join(layout.split(hash)) == hash
 
+  split_can_be_joined(layout, hash)
   spec address = layout.split(hash)
   spec slots = u64(layout.slots())
   spec fraction = (address.remainder <<% 1) <<% (63 - layout.remainder_bits)

@@ -27,6 +27,11 @@ spec fn value_in(words: [u64], layout: Layout, slot: Int) -> u64 {
 
 spec fn Table.home_bit(self, slot: Int) -> Bool { bit(@words, @homes_at() + slot) }
 
+// Says that the words are enough for the three rows.
+spec fn Table.has_rows(self) -> Bool { @homes_at() + @layout.slots() <= 64 * @words.size }
+
+spec fn Table.has_slot(self, slot: Int) -> Bool { @has_rows() and 0 <= slot < @layout.slots() }
+
 spec fn Table.has_slots(self, first: Int, count: Int) -> Bool {
   0 <= first <= first + count <= @layout.slots()
 }
@@ -139,4 +144,31 @@ proof fn entries_were_moved(before: Table, after: Table, source: Int, target: In
   claim same_outside(after.words, before.words, 0, after.starts_at())
 
   entries_were_written(before, after, target, target + count)
+}
+
+proof fn entries_are_inside(table: Table, first: Int, count: Int) {
+  spec width = table.layout.entry_bits()
+
+  require table.has_slots(first, count)
+
+  claim 0 <= first * width and first * width + count * width <= table.starts_at()
+  claim count * width >= if width > 0 { count } else { 0 }
+
+  mul_monotonic(first + count, table.layout.slots(), width)
+  if width > 0 { mul_monotonic(1, width, count) }
+}
+
+proof fn entry_is_inside(table: Table, slot: Int) {
+  spec layout = table.layout
+  spec at = slot * layout.entry_bits()
+
+  require table.has_slot(slot)
+
+  claim 0 <= at and at + layout.entry_bits() <= table.starts_at()
+  claim table.cell(slot).remainder <= mask(layout.remainder_bits)
+  claim table.cell(slot).value <= mask(layout.value_bits)
+
+  entries_are_inside(table, slot, 1)
+  field_fits(table.words, at, layout.remainder_bits)
+  field_fits(table.words, at + layout.remainder_bits, layout.value_bits)
 }

@@ -161,6 +161,19 @@ proof fn enters_block(table: Table, block: Int, homes: u64, place: Place) {
   }
 }
 
+// So a search for the next start has a set bit to stop at.
+proof fn has_later_home(entries: Entries) {
+  spec table = entries.table
+  spec home = 64 * (entries.home / 64) + entries.homes.trailing_zeros()
+
+  require entries.homes != 0
+
+  claim 0 <= home < table.layout.slots() and bit(table.words, table.homes_at() + home)
+
+  lowest_bit(entries.homes)
+  table_slot_facts(table, home)
+}
+
 proof fn finds_next_run(entries: Entries, slot: Int) {
   spec table = entries.table
   spec model = table.model
@@ -239,6 +252,7 @@ proof fn gives_one_entry(before: Entries, ready: Entries, after: Entries, slot: 
   require every i in 0..items.size { after.is_pending(i) == (before.is_pending(i) and i != index) }
 
   spec item = items[index]
+  claim table.layout.can_join(item.address)
   claim table.layout.key_at(item.address) == item.key
     and table.cell(slot) == table.model.item_cell(index)
   claim before.to_come(item.key) == item.value

@@ -145,6 +145,20 @@ proof fn packing_reads_slot(before: Table, table: Table, larger: Layout, slot: I
   ranks_grow(model, 0, slot)
 }
 
+proof fn packing_has_home(before: Table, table: Table, larger: Layout, slot: Int) {
+  spec model = before.model
+  spec index = model.rank(slot)
+
+  require before.can_pack(larger), 0 <= slot < model.slots(), table.is_packing(before, larger, slot)
+  require model.cell(slot).is_start
+
+  claim -1 <= model.home(index - 1) < model.home(index) < model.slots()
+  claim bit(table.words, before.old_homes_at() + model.home(index))
+
+  slot_facts(model, slot)
+  homes_grow(model, index - 1, index)
+}
+
 proof fn packing_finds_home(before: Table, table: Table, larger: Layout, slot: Int, home: Int) {
   spec model = before.model
   spec index = model.rank(slot)
@@ -159,10 +173,8 @@ proof fn packing_finds_home(before: Table, table: Table, larger: Layout, slot: I
 
   claim home == model.home(index)
 
-  slot_facts(model, slot)
+  packing_has_home(before, table, larger, slot)
   no_home_between(model, index)
-  homes_grow(model, index - 1, index)
-  prove bit(table.words, before.old_homes_at() + model.home(index))
 }
 
 proof fn item_grows(table: Table, larger: Layout, index: Int) {
@@ -170,6 +182,7 @@ proof fn item_grows(table: Table, larger: Layout, index: Int) {
 
   spec before = table.model.items[index]
   spec after = table.model.packed(larger).items[index]
+  claim table.layout.can_join(before.address) and larger.has_address(after.address)
   claim larger.split(table.layout.join(before.address)) == after.address
   claim 0 <= after.address.home < larger.slots() and 0 <= before.address.home < table.layout.slots()
   claim table.new_homes_at(larger) + after.address.home

@@ -66,6 +66,13 @@ proof fn gap_ends_run(table: Table, home: Int, place: Place, start: Int, run_hom
   slot_facts(model, place.slot)
 }
 
+proof fn has_home_above(table: Table, start: Int, end: Int) {
+  require table.homes_before(start) < table.homes_before(end)
+  claim any i in table.homes_at() + start..table.homes_at() + end { bit(table.words, i) }
+
+  rank_grows(table.words, table.homes_at() + min(start, end), table.homes_at() + max(start, end))
+}
+
 proof fn next_run_above(
   table: Table,
   home: Int,
@@ -173,6 +180,21 @@ proof fn run_has_start(model: Model, low: Int, end: Int) {
     prove model.rank(0) == 0
     prove low > 0
     slot_facts(model, low - 1)
+  }
+}
+
+proof fn has_start_below(table: Table, end: Int) {
+  require table.is_valid(), 0 < end <= table.layout.slots(), table.model.is_taken(end - 1)
+  claim any i in 0..table.starts_at() + end { bit(table.words, i) }
+
+  if every slot in 0..end { not table.model.cell(slot).is_start } {
+    run_has_start(table.model, 0, end)
+  }
+
+  prove every slot in 0..end {
+    table.model.cell(slot).is_start == bit(table.words, table.starts_at() + slot)
+  } by {
+    table_slot_facts(table, slot)
   }
 }
 

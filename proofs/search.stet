@@ -252,6 +252,16 @@ proof fn cluster_is_balanced(table: Table, end: Int) {
   homes_up_to(table, index, end)
 }
 
+proof fn has_enough_starts(table: Table, home: Int, end: Int) {
+  require table.is_valid(), 0 <= home, table.model.ends_cluster(end)
+  claim table.homes_before(end) - table.homes_before(home)
+    <= rank(table.words, table.starts_at() + end)
+
+  cluster_is_balanced(table, end)
+  rank_grows(table.words, table.homes_at(), table.homes_at() + home)
+  rank_grows(table.words, 0, table.starts_at())
+}
+
 proof fn counting_finds_run(table: Table, home: Int, slot: Int, end: Int) {
   spec model = table.model
   spec runs = table.homes_before(end) - table.homes_before(home)

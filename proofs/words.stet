@@ -54,3 +54,9 @@ pub proof fn clear_field(words: [u64], at: Int, width: Int) {
 
   same_bits(field(words, at, width), 0)
 }
+
+pub proof fn field_fits(words: [u64], at: Int, width: Width) {
+  claim field(words, at, width) <= mask(width)
+
+  fits_in_bits(field(words, at, width), width)
+}
