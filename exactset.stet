@@ -41,7 +41,7 @@ Refusal is Shown {
 // `largest` is the layout that the table ends with, if it grows as far as `max_bytes` allows.
 pub type ExactSet { table: Table, largest: Layout, max_bytes: Size }
   claim @table.bytes() <= @max_bytes and @largest.bytes() <= @max_bytes
-  claim @table.layout.is_step_to(@largest)
+  claim @table.layout.is_step_to(@largest) and @largest.holds_most_within(@max_bytes)
   claim @table.is_valid() and 0 <= @table.size <= @table.layout.capacity()
   // A slot takes its remainder, its value and two bits, and there's no padding.
   claim 8 * @table.bytes()

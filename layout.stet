@@ -26,7 +26,10 @@ pub fn Layout.new(key_bits: KeyBits, value_bits: Width, blocks: Blocks) -> Layou
 // Returns the layout that holds the most keys in `max_bytes`, or none if not even one block fits.
 pub fn largest_within(key_bits: KeyBits, value_bits: Width, max_bytes: Size) -> Layout? {
   claim (result is none) == (max_bytes < 8 * (max(key_bits - 6, 0) + value_bits + 2))
-  claim if result is some(chosen) { chosen.bytes() <= max_bytes }
+  claim if result is some(chosen) {
+    chosen.bytes() <= max_bytes and chosen.holds_most_within(max_bytes)
+  }
+
   claim if result is some(chosen) {
     chosen.key_bits == key_bits and chosen.value_bits == value_bits
   }
@@ -37,17 +40,33 @@ pub fn largest_within(key_bits: KeyBits, value_bits: Width, max_bytes: Size) -> 
   // Each doubling makes the slots a bit narrower. In between, their width stays the same.
   while not layout.has_slot_for_every_key() {
     invariant layout == Layout(key_bits, value_bits, layout.blocks) and layout.bytes() <= max_bytes
+    invariant u64(layout.blocks).is_power_of_two()
     decreases (1 << 52) - layout.blocks
 
     doubled = Layout(key_bits, value_bits, 2 * layout.blocks)
     if doubled.bytes() > max_bytes {
-      return Layout(key_bits, value_bits, max_bytes / layout.block_bytes())
+      chosen = Layout(key_bits, value_bits, max_bytes / layout.block_bytes())
+      proof no_more_blocks_fit(layout, doubled, chosen, max_bytes)
+      return chosen
     }
 
     layout = doubled
   }
 
+  proof every_key_is_the_most(layout, max_bytes)
   layout
+}
+
+// Says that no layout of the same widths that fits in `max_bytes` holds more keys.
+pub spec fn Layout.holds_most_within(self, max_bytes: Int) -> Bool {
+  opaque
+  every other: Layout {
+    if other.key_bits == @key_bits
+        and other.value_bits == @value_bits
+        and other.bytes() <= max_bytes {
+      other.capacity() <= @capacity()
+    }
+  }
 }
 
 // Says that a table can have this layout on its way to `largest`.

@@ -1,4 +1,5 @@
-// Why each step of growth holds more keys than the last, and takes more memory.
+// Why each step of growth holds more keys than the last, and takes more memory, and why the
+// last step holds the most that the limit allows.
 
 part of layout
 
@@ -39,4 +40,39 @@ proof fn doublings_fit(small: u64, large: u64) {
   shift_of_sum(small.bit_width() - 1, doublings)
   prove doublings + 1 <= 1 << doublings
   mul_monotonic(doublings + 1, 1 << doublings, small)
+}
+
+proof fn every_key_is_the_most(layout: Layout, max_bytes: Int) {
+  require layout.has_slot_for_every_key()
+  claim layout.holds_most_within(max_bytes)
+
+  prove every other: Layout {
+    other.key_bits != layout.key_bits or other.capacity() <= layout.capacity()
+  } by {
+    if other.blocks <= layout.blocks { more_blocks_hold_more(other, layout) }
+  }
+}
+
+proof fn no_more_blocks_fit(layout: Layout, doubled: Layout, chosen: Layout, max_bytes: Int) {
+  require u64(layout.blocks).is_power_of_two(), layout.bytes() <= max_bytes < doubled.bytes()
+  require layout.can_grow_to(doubled), doubled.blocks == 2 * layout.blocks
+  require chosen.key_bits == layout.key_bits, chosen.value_bits == layout.value_bits
+  require chosen.blocks == max_bytes / layout.block_bytes()
+  claim chosen.holds_most_within(max_bytes)
+
+  prove every other: Layout {
+    if other.key_bits == layout.key_bits
+        and other.value_bits == layout.value_bits
+        and other.bytes() <= max_bytes {
+      other.capacity() <= chosen.capacity()
+    }
+  } by {
+    if other.blocks >= doubled.blocks {
+      more_blocks_cost_more(doubled, other)
+    } else {
+      prove u64(other.blocks).bit_width() <= u64(layout.blocks).bit_width()
+      mul_monotonic(layout.block_bytes(), other.block_bytes(), other.blocks)
+      more_blocks_hold_more(other, chosen)
+    }
+  }
 }
