@@ -96,7 +96,9 @@ pub fn ExactSet.new(
   largest = largest_within(key_bits, value_bits, max_bytes)
     else fail TooLittleMemory { max_bytes, needed_bytes: Layout(key_bits, value_bits, 1).bytes() }
 
-  ExactSet { table: Table(largest.step_for(0)), largest, max_bytes }
+  first = largest.step_for(0)
+  proof more_blocks_cost_more(first, largest)
+  ExactSet { table: Table(first), largest, max_bytes }
 }
 
 // How many keys the set has.
