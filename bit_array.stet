@@ -101,7 +101,6 @@ pub inline fn read_field(words: [u64], at: Int, width: Width) -> u64 {
   claim never panics
 
   word = word_at(words, at)
-  proof low_bits(word, width)
   proof same_bits(word & mask(width), field(words, at, width))
   word & mask(width)
 }
@@ -114,8 +113,6 @@ pub inline fn write_field(edit words: [u64], at: Int, width: Width, value: u64) 
 
   offset = at & 63
   changes = read_field(words, at, width) ^ value
-  proof flips_across(words[at >> 6], words[(at >> 6) + 1], offset, changes)
-  proof differing_bits(field(words, at, width), value)
   proof fits_in_bits(value, width)
   words[at >> 6] ^= changes <<% offset
   words[(at >> 6) + 1] ^= (changes >> 1) >> (63 - offset)
@@ -159,11 +156,8 @@ pub fn move(edit words: [u64], source: Int, target: Int, count: Int) {
     }
   }
 
-  prove is_moved(words, old words, 64 * (first + 1), 64 * last, distance)
   write_short_field(edit words, target, head_size, head)
-  prove is_moved(words, old words, target, max(target + head_size, 64 * last), distance)
   write_short_field(edit words, target + count - tail_size, tail_size, tail)
-  prove is_moved(words, old words, target, target + count, distance)
 }
 
 inline fn copy_word(edit words: [u64], source: Int, index: Int) {
@@ -225,7 +219,6 @@ pub fn clear(edit words: [u64], start: Int, end: Int) {
   claim same_outside(words, old words, start, end)
   claim never panics
 
-  proof if start >= 0 and start < 64 * words.size { low_bits(words[start >> 6], start & 63) }
   if start % 64 != 0 { words[start >> 6] &= mask(start & 63) }
   words[(start + 63) >> 6..end >> 6].fill(0)
 }
@@ -247,16 +240,10 @@ pub inline fn next_set(words: [u64], start: Int) -> Int {
     invariant every i in start..64 * index { not bit(words, i) }
     decreases words.size - index
 
-    proof zero_has_no_bits()
-    prove every i in max(start, 64 * index)..64 * index + 64 {
-      not has_bit(word, i - 64 * index) and not bit(words, i)
-    }
-
     index += 1
     word = words[index]
   }
 
-  proof lowest_bit(word)
   prove every i in max(start, 64 * index)..64 * index + 64 {
     bit(words, i) == has_bit(word, i - 64 * index)
   }
@@ -272,7 +259,6 @@ pub inline fn previous_set(words: [u64], end: Int) -> Int {
 
   last = end - 1
   var index = last >> 6, word = words[last >> 6] & mask((last & 63) + 1)
-  proof low_bits(words[index], (last & 63) + 1)
   while word == 0 {
     invariant 0 <= index <= last >> 6
     invariant every k in 0..64 {
@@ -292,9 +278,6 @@ pub inline fn previous_set(words: [u64], end: Int) -> Int {
   }
 
   proof highest_bit(word)
-  prove every i in 64 * index..min(end, 64 * index + 64) {
-    bit(words, i) == has_bit(word, i - 64 * index)
-  }
 
   64 * index + 63 - word.leading_zeros()
 }
@@ -313,7 +296,6 @@ pub inline fn nth_set_before(words: [u64], end: Int, n: Int) -> Int {
   while passed < n {
     invariant 0 <= index <= last >> 6 and word == words[index] & mask(min(end - 64 * index, 64))
     invariant passed == rank(words, end) - rank(words, 64 * index)
-    invariant passed - word.count_ones() < n and passed <= end - 64 * index
     decreases index
 
     index -= 1
@@ -348,11 +330,7 @@ inline fn select(word: u64, lower: Int) -> Int {
   claim never panics
 
   totals = running_totals(word)
-  prove every i in 0..7 { byte_at(totals, i) <= byte_at(totals, i + 1) } by {
-    one_more_byte(word, i + 1)
-  }
 
-  prove byte_at(totals, 7) == word.count_ones()
   index = bytes_up_to(totals, lower)
   offset = 8 * index
   below = Int(((totals <<% 8) >> offset) & 0xff)
@@ -370,14 +348,6 @@ inline fn running_totals(word: u64) -> u64 {
   pairs = word -% ((word >> 1) & (0x55 * each_byte))
   nibbles = (pairs & (0x33 * each_byte)) +% ((pairs >> 2) & (0x33 * each_byte))
   counts = (nibbles +% (nibbles >> 4)) & (0x0f * each_byte)
-  prove every i in 0..8 { byte_at(counts, i) == byte_at(word, i).count_ones() } by bits
-  proof product_adds_bytes(counts)
-  prove every i in 0..8 {
-    (word & mask(8 * i + 8)).count_ones()
-      == (word & mask(8 * i)).count_ones() + byte_at(word, i).count_ones()
-  } by {
-    one_more_byte(word, i)
-  }
 
   counts *% each_byte
 }

@@ -27,8 +27,6 @@ pub fn Table.grow(edit self, larger: Layout, room_bytes: Int) {
   proof packed_is_sorted(before.model, before.layout, larger)
   proof spread_begins(before.model, larger)
   @spread()
-  proof keys_are_distinct(before)
-  proof packed_values(before.model, larger)
 }
 
 // Rewrites the entries for the larger layout, with no gaps between them, and writes its row of
@@ -42,7 +40,6 @@ fn Table.pack(edit self, larger: Layout) {
   // The old homes go at the far end of the new row. A key's new home is then never beyond its old
   // one, so each old bit has been read and cleared before a new one can land on it.
   spec before = self
-  proof rows_fit(self, larger)
   new_homes = 64 * (@words.size - larger.blocks)
   old_homes = 64 * (@words.size - @layout.blocks)
   move_words(edit @words, @homes() >> 6, old_homes >> 6, @layout.blocks)
@@ -53,6 +50,8 @@ fn Table.pack(edit self, larger: Layout) {
   for slot in 0..@layout.slots() {
     invariant packed == @model.rank(slot) and old_home == @model.home(packed - 1)
     invariant new_home == @model.packed(larger).home(packed - 1)
+
+    // The earlier slots have been packed, and nothing that's still to be read has been overwritten.
     invariant @is_packing(before, larger, slot)
 
     spec last = self
@@ -138,8 +137,9 @@ fn Table.spread(edit self) {
   var home = @layout.slots(), slot = @layout.slots(), is_last_of_run = true
   for packed in reverse 0..@size {
     invariant @shows_model() and @model.is_spread(packed, slot) and @words.size == first.words.size
+
+    // Items only change their slots.
     invariant @model.items == first.model.items and @model.slots() == @layout.slots()
-    invariant @model.has_distinct_homes() == first.model.has_distinct_homes()
     invariant home == @model.home(packed)
     invariant packed == 0 or is_last_of_run == (@model.home(packed - 1) != home)
 
@@ -147,7 +147,6 @@ fn Table.spread(edit self) {
     spec start = slot
     proof spreading_reads_slot(self, packed, start)
     if is_last_of_run { home = previous_set(@words, @homes() + home) - @homes() }
-    prove home == @model.home(packed)
     slot = min(home, slot - 1)
 
     // The rest fill the table from its first slot, and their homes are among them.
@@ -165,7 +164,6 @@ fn Table.spread(edit self) {
       shifted_cell(before.model, packed, start, slot, other)
     }
 
-    prove @shows_model()
     is_last_of_run = is_start
   }
 

@@ -3,7 +3,7 @@
 
 part proofs/addresses, proofs/sizes
 
-import ./bit_array { Width, mask }
+import ./bit_array { mask, Width }
 import ./scramble { is_reversible, KeyBits, scramble, unscramble }
 
 // Slots come in blocks of 64, so that a block takes one word for each bit of a slot.
@@ -84,7 +84,6 @@ pub fn Layout.step_for(self, count: Int) -> Layout {
   claim result.is_step_to(self) and count <= result.capacity()
 
   var step = Layout(@key_bits, @value_bits, 1)
-  proof more_blocks_hold_more(step, self)
   while step.capacity() < count {
     invariant step.is_step_to(self)
     decreases @blocks - step.blocks
@@ -158,7 +157,6 @@ pub inline fn Layout.join(self, address: Address) -> u64 {
   proved require @can_join(address)
   claim never panics
 
-  proof unfold @can_join(address)
   slots = u64(@slots())
   fraction = (address.remainder <<% 1) <<% (63 - @remainder_bits)
   if slots.is_power_of_two() {

@@ -4,7 +4,7 @@
 part proofs/model_edits, proofs/model_growth
 
 import ./bit_array { mask }
-import ./layout { Address, Layout, key_comes_back, order_is_kept }
+import ./layout { Address, key_comes_back, Layout, order_is_kept }
 
 pub spec data Item { key: u64, value: u64, address: Address }
 
@@ -139,10 +139,7 @@ pub proof fn ranks_grow(model: Model, start: Int, end: Int) {
   claim 0 <= model.rank(end) - model.rank(start) <= end - start
   claim model.all_taken(start, end) == (model.rank(end) - model.rank(start) == end - start)
 
-  if start < end {
-    ranks_grow(model, start, end - 1)
-    prove model.is_placed_at(end - 1)
-  }
+  if start < end { ranks_grow(model, start, end - 1) }
 }
 
 pub proof fn rank_is_index(model: Model, slot: Int) {
@@ -164,11 +161,7 @@ pub proof fn homes_grow(model: Model, i: Int, j: Int) {
 // Between the homes of two neighboring items, there's no other.
 pub proof fn no_home_between(model: Model, index: Int) {
   require model.is_sorted(), model.slots() > 0
-  claim every slot in model.home(index - 1) + 1..model.home(index) { not model.is_home(slot) } by {
-    prove every i in 0..model.items.size { model.home(i) != slot } by {
-      if i < index { homes_grow(model, i, index - 1) } else { homes_grow(model, index, i) }
-    }
-  }
+  claim every slot in model.home(index - 1) + 1..model.home(index) { not model.is_home(slot) }
 }
 
 // All that's known of one slot.
@@ -189,10 +182,6 @@ pub proof fn slot_facts(model: Model, slot: Int) {
   }
 
   rank_is_index(model, slot)
-  rank_is_index(model, slot + 1)
-  homes_grow(model, rank - 1, rank)
-  homes_grow(model, rank, rank)
-  no_home_between(model, rank)
 }
 
 // If no run starts in some slots, they add no new home.

@@ -19,11 +19,6 @@ pub fn all_entries(set: ExactSet) -> List<Entry> {
         == if listed.any(seen => seen.key == key) { none } else { set.value_of(key) }
     }
 
-    invariant every seen in listed { set.value_of(seen.key) == seen.value }
-    invariant every j in 0..listed.size {
-      every i in 0..j { listed[i].key != listed[j].key }
-    }
-
     listed.push(entry)
   }
 
@@ -42,7 +37,6 @@ pub fn all_keys(set: ExactSet) -> List<u64> {
     }
 
     invariant every seen in listed { not _rest.will_give(seen) }
-    invariant listed.all_distinct(seen => seen)
 
     listed.push(key)
   }
@@ -60,7 +54,6 @@ pub fn fits_after_reserve(edit set: ExactSet, keys: [u64]) -> Bool {
   bytes = set.bytes()
   for done, key in keys {
     invariant set.bytes() == bytes and set.size() + keys.size - done <= set.room()
-    invariant every other in keys { set.refusal_of(other, 0) != :key_too_wide }
 
     set.insert(key) catch _ { return false }
   }

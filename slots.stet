@@ -21,20 +21,19 @@ part proofs/packing
 part proofs/listing
 
 import ./bit_array {
-  can_read, field_fits, move_words, one_more_bit, clear_field, high_bits, low_bits, lowest_bit,
-  rank, rank_grows, rank_in_word, rank_steps, bit, clear, field, is_set, mask, move, next_set,
-  nth_set_before, previous_set, read_field, same_field, same_outside, set, write_field,
+  bit, can_read, clear, clear_field, field, field_fits, is_set, lowest_bit, mask, move, move_words,
+  next_set, nth_set_before, one_more_bit, previous_set, rank, rank_grows, rank_in_word, rank_steps,
+  read_field, same_field, same_outside, set, write_field,
 }
 import ./layout {
-  address_grows, larger_is_narrower, Address, key_comes_back, Layout, same_address_same_key,
+  Address, address_grows, key_comes_back, larger_is_narrower, Layout, same_address_same_key,
 }
 import ./model {
-  has_addresses, packed_is_sorted, packed_cell, packed_values, spread_begins, spread_goes_on,
-  spread_ends, shifted_cell, removal_keeps_model, removal_moves_nothing, insertion_moves_nothing,
-  removed_cell, removed_values, has_distinct_keys, inserted_cell, inserted_values,
-  insertion_keeps_model, new_value_keeps_model, source_of, value_among, value_is_items, Cell,
-  homes_grow, Item, Model, no_home_between, only_place, rank_is_index, ranks_grow, same_run,
-  slot_facts,
+  Cell, has_addresses, has_distinct_keys, homes_grow, inserted_cell, insertion_keeps_model,
+  insertion_moves_nothing, Item, Model, new_value_keeps_model, no_home_between, only_place,
+  packed_cell, packed_is_sorted, rank_is_index, ranks_grow, removal_keeps_model,
+  removal_moves_nothing, removed_cell, same_run, shifted_cell, slot_facts, source_of, spread_begins,
+  spread_ends, spread_goes_on, value_among, value_is_items,
 }
 
 // In a full table, a search usually passes about this many cache lines of entries.
@@ -119,7 +118,6 @@ inline fn Table.remainder(self, slot: Int) -> u64 {
   claim result == @cell(slot).remainder and result <= mask(@layout.remainder_bits)
   claim never panics
 
-  proof entry_is_inside(self, slot)
   read_field(@words, slot * @layout.entry_bits(), @layout.remainder_bits)
 }
 
@@ -128,7 +126,6 @@ pub inline fn Table.value(self, slot: Int) -> u64 {
   claim result == @cell(slot).value and result <= mask(@layout.value_bits)
   claim never panics
 
-  proof entry_is_inside(self, slot)
   read_field(@words, slot * @layout.entry_bits() + @layout.remainder_bits, @layout.value_bits)
 }
 
@@ -247,14 +244,12 @@ inline fn Table.cluster_end(self, home: Int) -> (Int, Int) {
       decreases candidates
 
       slot = 64 * block + candidates.trailing_zeros()
-      proof lowest_bit(candidates)
       proof first_candidate(self, candidates, block, from)
       proof homes_in_block(self, block, from - 64 * block, slot & 63)
       if @remainder(slot) == 0 { return (slot, runs + (homes & mask(slot & 63)).count_ones()) }
       candidates &= candidates - 1
     }
 
-    proof no_candidates(self, block, from)
     proof homes_in_block(self, block, from - 64 * block, 64)
     runs += homes.count_ones()
     ahead = u64.max_value()
@@ -367,7 +362,6 @@ pub inline fn Table.insert(
   @model = proof_only(@model.inserted(@model.rank(place.slot), item, vacant))
   prove every other in 0..@layout.slots() { @cell(other) == @model.cell(other) } by {
     inserted_cell(before.model, item, place.slot, vacant, other)
-    table_slot_facts(before, source_of(other, slot, vacant))
   }
 
   proof insertion_is_valid(before, self, item, place, vacant)
@@ -403,7 +397,6 @@ inline fn Table.open_slot(edit self, place: Place) -> (Int, Int) {
     vacant -= 1
   }
 
-  proof table_slot_facts(self, vacant)
   proof slot_facts(@model, vacant)
   @move_entries(vacant + 1, vacant, place.slot - 1 - vacant)
   (place.slot - 1, vacant)
@@ -505,7 +498,6 @@ inline fn Table.last_above_home(self, home: Int, place: Place) -> Int {
   claim never panics
 
   var run_home = home, start = place.slot
-  proof slot_facts(@model, start)
   proof home_is_counted(self, home, home, place.cluster_end)
   for _run in 1..place.runs {
     invariant @is_in_run_above(place, start, run_home)
@@ -531,13 +523,12 @@ inline fn Table.first_below_home(self, home: Int, place: Place) -> Int {
   claim never panics
 
   var slot = home - 1, start = place.run_start
-  proof first_run_below(self, home, place)
   while slot >= start {
+    // As `slot` passes each home, `start` goes back to that home's run.
     invariant @is_run_below(place, start, slot)
     decreases slot
 
     spec last_start = start
-    proof table_slot_facts(self, slot)
     proof passes_slot(self, place, start, slot)
     if @is_home(slot) {
       proof has_start_below(self, start)
@@ -568,8 +559,6 @@ inline fn Table.move_entries(edit self, source: Int, target: Int, count: Int) {
   spec before = self
   width = @layout.entry_bits()
   starts = @starts()
-  proof entries_are_inside(self, source, count)
-  proof entries_are_inside(self, target, count)
   move(edit @words, source * width, target * width, count * width)
   spec halfway = self
   move(edit @words, starts + source, starts + target, count)
@@ -646,7 +635,6 @@ pub Entries is Iterator {
     }
 
     spec ready = self
-    prove ready.is_next_slot(slot)
     if not @is_in_run {
       @home = (@home & ~63) + @homes.trailing_zeros()
       @homes &= @homes - 1

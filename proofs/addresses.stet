@@ -14,7 +14,6 @@ pub proof fn key_comes_back(layout: Layout, key: u64) {
   claim layout.can_join(address) and layout.key_at(address) == key
 
   hash_has_key(layout, key)
-  split_is_spot(layout, layout.hash_of(key))
   join_undoes_split(layout, layout.hash_of(key))
 }
 
@@ -56,7 +55,6 @@ pub proof fn address_grows(
   claim larger.has_address(after) and after.home - before.home <= larger.slots() - layout.slots()
 
   spec hash = layout.hash_of(key)
-  hash_has_key(layout, key)
   join_undoes_split(layout, hash)
   split_is_spot(larger, hash)
   home_rises(hash, u64(layout.slots()), u64(larger.slots()))
@@ -78,32 +76,21 @@ pub proof fn order_is_kept(layout: Layout, larger: Layout, a: u64, b: u64) {
   hash_has_key(layout, b)
   if layout.hash_of(a) < layout.hash_of(b) {
     split_keeps_order(larger, layout.hash_of(a), layout.hash_of(b))
-  } else if layout.hash_of(b) < layout.hash_of(a) {
-    split_keeps_order(layout, layout.hash_of(b), layout.hash_of(a))
-  }
+  } else if layout.hash_of(b) < layout.hash_of(a) {}
 }
 
 proof fn split_keeps_order(layout: Layout, a: u64, b: u64) {
   require layout.is_hash(a), layout.is_hash(b), a < b
   claim layout.split(a).is_before(layout.split(b))
 
-  split_is_spot(layout, a)
-  split_is_spot(layout, b)
   gap_exceeds_dropped(layout)
   multiples_are_apart(a, b, 64 - layout.key_bits)
   mul_monotonic(a + layout.hash_gap(), b, layout.slots())
-  prove layout.spot(layout.split(a)) < layout.spot(layout.split(b))
-  shift_keeps_order(layout.split(a).remainder, layout.split(b).remainder, layout.remainder_bits)
 }
 
 proof fn multiples_are_apart(a: u64, b: u64, bits: Int) {
   require 0 <= bits < 64, a & mask(bits) == 0, b & mask(bits) == 0, a < b
   claim b - a > mask(bits) by bits
-}
-
-proof fn shift_keeps_order(a: u64, b: u64, bits: Int) {
-  require 0 <= bits <= 58, a <= mask(bits), b <= mask(bits)
-  claim a < b or (b <<% 1) <<% (63 - bits) <= (a <<% 1) <<% (63 - bits) by { cases bits }
 }
 
 spec fn Layout.hash_gap(self) -> Int { 1 << (64 - @key_bits) }
@@ -126,7 +113,6 @@ proof fn split_can_be_joined(layout: Layout, hash: u64) {
   claim layout.can_join(layout.split(hash))
 
   split_is_spot(layout, hash)
-  rounds_up_to(hash, hash, 64 - layout.key_bits)
   mul_monotonic(hash, (1 << 64) - layout.hash_gap(), layout.slots())
 }
 
@@ -135,11 +121,6 @@ proof fn rounding_fits(layout: Layout, address: Address, quotient: Int, rest: In
     0 <= rest < layout.slots(),
     quotient * layout.slots() + rest == layout.spot(address)
   claim quotient + Int(rest > 0) + layout.hash_gap() <= 1 << 64
-
-  spec limit = (1 << 64) - layout.hash_gap()
-  if quotient + Int(rest > 0) > limit {
-    mul_monotonic(limit + 1, quotient + Int(rest > 0), layout.slots())
-  }
 }
 
 proof fn hash_has_key(layout: Layout, key: u64) {
@@ -164,27 +145,13 @@ proof fn split_is_spot(layout: Layout, hash: u64) {
 
   spec low = hash *% u64(layout.slots())
   prove Int(hash) * layout.slots() == address.home * (1 << 64) + low
-  mul_monotonic(hash, (1 << 64) - 1, layout.slots())
-  top_bits(low, layout.remainder_bits)
-}
-
-proof fn top_bits(n: u64, count: Int) {
-  require 0 <= count <= 58
-
-  spec top = (n >> 1) >> (63 - count)
-  claim top <= mask(count) by bits
-  claim (top <<% 1) <<% (63 - count) <= n by bits
-  claim n -% ((top <<% 1) <<% (63 - count)) <= mask(64 - count) by bits
 }
 
 proof fn gap_exceeds_dropped(layout: Layout) {
   claim layout.dropped() <= layout.hash_gap() * layout.slots()
 
   spec position_bits = 5 + u64(layout.blocks).bit_width()
-  prove 1 << position_bits <= layout.slots()
-  mul_monotonic(1 << position_bits, layout.slots(), layout.hash_gap())
   shift_of_sum(position_bits, 64 - layout.key_bits)
-  prove layout.dropped() <= 1 << (position_bits + (64 - layout.key_bits))
 }
 
 proof fn join_undoes_split(layout: Layout, hash: u64) {
@@ -213,7 +180,7 @@ proof fn join_undoes_split(layout: Layout, hash: u64) {
 proof fn product_is_shift(hash: u64, bits: Int) {
   require 6 <= bits <= 58
   claim hash *% (u64(1) << bits) == hash <<% bits
-  claim hash.mul_high(u64(1) << bits) == hash >> (64 - bits) by { cases bits }
+  claim hash.mul_high(u64(1) << bits) == hash >> (64 - bits)
 }
 
 proof fn halves_rejoin(hash: u64, bits: Int, key_bits: KeyBits, remainder_bits: Int) {
@@ -228,11 +195,6 @@ proof fn halves_rejoin(hash: u64, bits: Int, key_bits: KeyBits, remainder_bits: 
 proof fn quotient_is_near(hash: Int, slots: Int, gap: Int, quotient: Int, rest: Int) {
   require 0 <= rest < slots, 0 <= hash * slots - (quotient * slots + rest) < gap * slots
   claim hash - gap < quotient + Int(rest > 0) <= hash
-
-  if quotient + Int(rest > 0) > hash { mul_monotonic(hash + 1, quotient + Int(rest > 0), slots) }
-  if quotient + Int(rest > 0) <= hash - gap {
-    mul_monotonic(quotient + Int(rest > 0), hash - gap, slots)
-  }
 }
 
 proof fn rounds_up_to(hash: u64, near: u64, bits: Int) {

@@ -83,7 +83,6 @@ proof fn entries_are_untouched(before: Table, after: Table) {
   claim every slot in 0..after.layout.slots() {
     is_same_entry(after.words, slot, before.words, slot, after.layout)
   } by {
-    mul_monotonic(slot + 1, after.layout.slots(), after.layout.entry_bits())
     entry_is_apart(
       after.words,
       before.words,
@@ -105,18 +104,10 @@ proof fn entries_were_written(before: Table, after: Table, first: Int, end: Int)
   claim every slot in 0..layout.slots() {
     first <= slot < end or is_same_entry(after.words, slot, before.words, slot, layout)
   } by {
-    if slot < first {
-      mul_monotonic(slot + 1, first, width)
-    } else {
-      mul_monotonic(end, slot, width)
-    }
-
     entry_is_apart(after.words, before.words, layout, slot, first * width, end * width)
   }
 
   claim same_outside(after.words, before.words, 0, after.starts_at())
-
-  mul_monotonic(end, layout.slots(), width)
 }
 
 proof fn entries_were_moved(before: Table, after: Table, source: Int, target: Int, count: Int) {
@@ -132,8 +123,6 @@ proof fn entries_were_moved(before: Table, after: Table, source: Int, target: In
   claim every slot in target..target + count {
     is_same_entry(after.words, slot, before.words, slot - target + source, layout)
   } by {
-    mul_monotonic(target, slot, width)
-    mul_monotonic(slot + 1, target + count, width)
     same_entry(after.words, slot, before.words, slot - target + source, layout)
   }
 
@@ -146,18 +135,6 @@ proof fn entries_were_moved(before: Table, after: Table, source: Int, target: In
   entries_were_written(before, after, target, target + count)
 }
 
-proof fn entries_are_inside(table: Table, first: Int, count: Int) {
-  spec width = table.layout.entry_bits()
-
-  require table.has_slots(first, count)
-
-  claim 0 <= first * width and first * width + count * width <= table.starts_at()
-  claim count * width >= if width > 0 { count } else { 0 }
-
-  mul_monotonic(first + count, table.layout.slots(), width)
-  if width > 0 { mul_monotonic(1, width, count) }
-}
-
 proof fn entry_is_inside(table: Table, slot: Int) {
   spec layout = table.layout
   spec at = slot * layout.entry_bits()
@@ -168,7 +145,5 @@ proof fn entry_is_inside(table: Table, slot: Int) {
   claim table.cell(slot).remainder <= mask(layout.remainder_bits)
   claim table.cell(slot).value <= mask(layout.value_bits)
 
-  entries_are_inside(table, slot, 1)
-  field_fits(table.words, at, layout.remainder_bits)
   field_fits(table.words, at + layout.remainder_bits, layout.value_bits)
 }

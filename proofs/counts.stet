@@ -32,10 +32,7 @@ proof fn shorter_mask(word: u64, width: Width, shorter: Width) {
 
 pub proof fn one_more_bit(word: u64, k: Int) {
   require 0 <= k < 64
-  claim (word & mask(k + 1)).count_ones()
-      == (word & mask(k)).count_ones() + Int(has_bit(word, k)) by {
-    cases k
-  }
+  claim (word & mask(k + 1)).count_ones() == (word & mask(k)).count_ones() + Int(has_bit(word, k))
 }
 
 // Counting a word's bits gives the change in rank.
@@ -48,7 +45,6 @@ pub proof fn rank_in_word(words: [u64], index: Int, width: Width) {
   if width > 0 {
     rank_in_word(words, index, width - 1)
     one_more_bit(words[index], width - 1)
-    rank_steps(words, 64 * index + width - 1)
   }
 }
 
@@ -62,10 +58,7 @@ pub proof fn rank_grows(words: [u64], start: Int, end: Int) {
   claim rank(words, start) <= rank(words, end)
   claim if every i in start..end { not bit(words, i) } { rank(words, start) == rank(words, end) }
 
-  if start < end {
-    rank_grows(words, start, end - 1)
-    rank_steps(words, end - 1)
-  }
+  if start < end { rank_grows(words, start, end - 1) }
 }
 
 spec fn byte_at(word: u64, index: Int) -> u64 {
@@ -74,22 +67,10 @@ spec fn byte_at(word: u64, index: Int) -> u64 {
   (word >> (8 * index)) & 0xff
 }
 
-proof fn product_adds_bytes(counts: u64) {
-  require every i in 0..8 { byte_at(counts, i) <= 8 }
-
-  spec totals = counts *% each_byte
-  claim byte_at(totals, 0) == byte_at(counts, 0)
-  claim every i in 1..8 {
-    byte_at(totals, i) == byte_at(totals, i - 1) + byte_at(counts, i)
-  }
-}
-
 proof fn one_more_byte(word: u64, i: Int) {
   require 0 <= i < 8
   claim (word & mask(8 * i + 8)).count_ones()
-      == (word & mask(8 * i)).count_ones() + byte_at(word, i).count_ones() by {
-    cases i
-  }
+    == (word & mask(8 * i)).count_ones() + byte_at(word, i).count_ones()
 }
 
 proof fn byte_has_the_bit(word: u64, totals: u64, lower: Int, index: Int) {

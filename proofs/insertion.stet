@@ -45,7 +45,6 @@ proof fn place_allows_insertion(
   }
 
   key_comes_back(table.layout, key)
-  table_slot_facts(table, address.home)
   run_has_home(table, address, Place { ..place, slot: place.run_start })
 }
 
@@ -70,7 +69,6 @@ proof fn insertion_is_valid(before: Table, after: Table, item: Item, place: Plac
 
   place_allows_insertion(before, item.key, item.address, place, vacant)
   insertion_keeps_model(before.model, item, place.slot, vacant)
-  prove after.shows_model()
   prove has_addresses(after.model.items, after.layout)
   if after.layout.has_slot_for_every_key() {
     prove vacant == home and place.slot == home
@@ -78,7 +76,6 @@ proof fn insertion_is_valid(before: Table, after: Table, item: Item, place: Plac
   }
 
   keys_are_distinct(after)
-  inserted_values(before.model, index, item, vacant)
 }
 
 proof fn new_value_is_valid(before: Table, after: Table, key: u64, slot: Int, value: u64) {
@@ -93,15 +90,5 @@ proof fn new_value_is_valid(before: Table, after: Table, key: u64, slot: Int, va
   claim after.differs_only_at(before, key, value)
 
   new_value_keeps_model(before.model, slot, value)
-  prove after.shows_model()
-  prove has_addresses(after.model.items, after.layout)
   keys_are_distinct(before)
-  keys_are_distinct(after)
-  prove every i in 0..after.size {
-    after.value_of(before.model.items[i].key)
-      == if i == index { value } else { before.value_of(before.model.items[i].key) }
-  } by {
-    value_is_items(before.model.items, i)
-    value_is_items(after.model.items, i)
-  }
 }

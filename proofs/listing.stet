@@ -77,9 +77,7 @@ spec fn Entries.is_next_slot(self, slot: Int) -> Bool {
 
 proof fn reversing_twice(n: Int, bits: Int) {
   require 0 <= bits <= 52, 0 <= n < 1 << bits
-  claim 0 <= reversed(n, bits) < 1 << bits and reversed(reversed(n, bits), bits) == n by {
-    cases bits
-  }
+  claim 0 <= reversed(n, bits) < 1 << bits and reversed(reversed(n, bits), bits) == n
 }
 
 proof fn mirroring_twice(n: Int, bits: Int) {
@@ -92,7 +90,6 @@ proof fn mirroring_twice(n: Int, bits: Int) {
 proof fn turns_are_counted(table: Table) {
   require table.is_valid()
   claim every i in 0..table.size { 0 <= table.turn_of(i) < 1 << table.counter_bits() } by {
-    homes_grow(table.model, i, i)
     mirroring_twice(table.model.home(i) / 64, table.counter_bits())
   }
 }
@@ -101,10 +98,7 @@ proof fn turn_is_own(table: Table, block: Int, turn: Int) {
   require 0 <= block < table.layout.blocks, 0 <= turn < 1 << table.counter_bits()
   claim (table.block_turn(block) == turn) == (block == mirrored(turn, table.counter_bits()))
 
-  prove table.layout.blocks <= 1 << table.counter_bits()
-
   mirroring_twice(block, table.counter_bits())
-  mirroring_twice(turn, table.counter_bits())
 }
 
 proof fn block_has_turn(table: Table, turn: Int) {
@@ -121,7 +115,6 @@ proof fn block_has_turn(table: Table, turn: Int) {
   }
 
   mirroring_twice(turn, table.counter_bits())
-  if block < table.layout.blocks { turn_is_own(table, block, turn) }
 }
 
 proof fn block_has_homes(table: Table, block: Int) {
@@ -131,10 +124,7 @@ proof fn block_has_homes(table: Table, block: Int) {
   claim table.has_homes_above(homes, block, -1)
   claim every i in 0..table.size { homes != 0 or table.model.home(i) / 64 != block } by {
     homes_grow(table.model, i, i)
-    prove table.model.home(i) / 64 != block or has_bit(homes, table.model.home(i) - 64 * block)
   }
-
-  rows_are_words(table, block)
 }
 
 proof fn enters_block(table: Table, block: Int, homes: u64, place: Place) {
@@ -150,15 +140,10 @@ proof fn enters_block(table: Table, block: Int, homes: u64, place: Place) {
 
   claim place.slot < model.slots() and model.is_taken(place.slot) and model.home(index) == home
   claim model.home(index - 1) < 64 * block
-  claim every i in 0..index { model.home(i) < 64 * block } by { homes_grow(model, i, index - 1) }
+  claim every i in 0..index { model.home(i) < 64 * block }
 
-  lowest_bit(homes)
-  table_slot_facts(table, home)
   run_has_home(table, Address { home, remainder: 0 }, place)
   homes_grow(model, index - 1, index - 1)
-  prove model.home(index - 1) < 64 * block by {
-    prove not has_bit(homes, model.home(index - 1) - 64 * block)
-  }
 }
 
 // So a search for the next start has a set bit to stop at.
@@ -169,9 +154,6 @@ proof fn has_later_home(entries: Entries) {
   require entries.homes != 0
 
   claim 0 <= home < table.layout.slots() and bit(table.words, table.homes_at() + home)
-
-  lowest_bit(entries.homes)
-  table_slot_facts(table, home)
 }
 
 proof fn finds_next_run(entries: Entries, slot: Int) {
@@ -186,13 +168,10 @@ proof fn finds_next_run(entries: Entries, slot: Int) {
   spec index = model.rank(entries.slot)
   spec first = 64 * (entries.home / 64)
   spec home = first + entries.homes.trailing_zeros()
-  lowest_bit(entries.homes)
-  rank_is_index(model, entries.slot)
   homes_grow(model, index - 1, index)
   no_home_between(model, index)
   prove every other in model.home(index - 1) + 1..home { not table.home_bit(other) } by {
     table_slot_facts(table, other)
-    prove not has_bit(entries.homes, other - first)
   }
 
   next_run(table, entries.slot, slot, home)
@@ -220,10 +199,6 @@ proof fn cursor_moves_on(ready: Entries, slot: Int, homes: u64, home: Int, is_in
     is_in_run or homes != 0 or model.home(i) / 64 != home / 64
   } by {
     homes_grow(model, index + 1, i)
-    homes_grow(model, i, i)
-    prove is_in_run
-      or model.home(i) / 64 != home / 64
-      or has_bit(homes, model.home(i) - 64 * (home / 64))
   }
 
   slot_facts(model, slot)
@@ -235,7 +210,6 @@ proof fn cursor_moves_on(ready: Entries, slot: Int, homes: u64, home: Int, is_in
 
   prove is_in_run == (model.home(index + 1) == home)
   if not ready.is_in_run { lowest_bit(ready.homes) }
-  prove home / 64 == ready.home / 64
   prove table.has_homes_above(homes, home / 64, home)
 }
 
@@ -258,13 +232,9 @@ proof fn gives_one_entry(before: Entries, ready: Entries, after: Entries, slot: 
   claim before.to_come(item.key) == item.value
   claim every key: u64 {
     after.to_come(key) == if key == item.key { none } else { before.to_come(key) }
-  } by {
-    unfold after.to_come(key)
-    unfold before.to_come(key)
   }
 
   table_slot_facts(table, slot)
-  slot_facts(table.model, slot)
   item_comes_back(table, index)
   key_comes_back(table.layout, item.key)
   keys_are_distinct(table)
@@ -276,7 +246,6 @@ proof fn all_are_pending(entries: Entries) {
   claim every key: u64 { entries.to_come(key) == entries.table.value_of(key) }
 
   turns_are_counted(entries.table)
-  prove every i in 0..entries.table.size { entries.is_pending(i) }
 }
 
 pub proof fn counts_keys(table: Table, keys: [u64]) {
@@ -285,9 +254,6 @@ pub proof fn counts_keys(table: Table, keys: [u64]) {
   claim table.size == keys.size
 
   spec items = table.model.items
-  keys_are_distinct(table)
-  prove every item in items { table.value_of(item.key) is not none and keys.has(item.key) }
   pigeonhole(items, item => item.key, keys)
-  prove every key in keys { table.value_of(key) is not none }
   pigeonhole(keys, key => key, items.map(item => item.key))
 }

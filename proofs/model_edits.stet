@@ -65,27 +65,12 @@ pub proof fn insertion_keeps_model(model: Model, item: Item, slot: Int, vacant: 
     after.is_home(other) == (other == home or model.is_home(other))
   } by {
     inserted_homes(model, index, item, vacant, index)
-    prove every i in 0..model.items.size { after.is_home(model.home(i)) } by {
-      prove after.home(if i < index { i } else { i + 1 }) == model.home(i)
-    }
-
-    prove every i in 0..after.items.size {
-      after.home(i) == home or model.is_home(after.home(i))
-    } by {
-      inserted_homes(model, index, item, vacant, i)
-    }
   }
 
   prove after.is_sorted()
   prove every other in 0..model.slots() { after.is_placed_at(other) } by {
-    slot_facts(model, other)
     ranks_grow(model, min(other, slot), max(other, slot))
-    if other < slot { ranks_grow(model, other + 1, slot) }
-    inserted_homes(model, index, item, vacant, after.rank(other))
-    inserted_homes(model, index, item, vacant, after.rank(other) - 1)
   }
-
-  prove after.is_placed()
 }
 
 pub proof fn inserted_cell(model: Model, item: Item, slot: Int, vacant: Int, other: Int) {
@@ -119,8 +104,6 @@ pub proof fn inserted_cell(model: Model, item: Item, slot: Int, vacant: Int, oth
   inserted_homes(model, index, item, vacant, after.rank(other))
   inserted_homes(model, index, item, vacant, after.rank(other) - 1)
   prove after.is_taken(other) == (other == vacant or model.is_taken(other))
-  unfold after.cell(other)
-  unfold model.cell(source)
 }
 
 pub proof fn insertion_moves_nothing(model: Model, item: Item) {
@@ -134,30 +117,7 @@ pub proof fn insertion_moves_nothing(model: Model, item: Item) {
   prove every other in 0..model.slots() {
     not after.is_taken(other) or after.home(after.rank(other)) == other
   } by {
-    slot_facts(model, other)
     if other < slot { ranks_grow(model, other + 1, slot) } else { ranks_grow(model, slot, other) }
-    inserted_homes(model, model.rank(slot), item, slot, after.rank(other))
-  }
-}
-
-pub proof fn inserted_values(model: Model, index: Int, item: Item, vacant: Int) {
-  require 0 <= index <= model.items.size
-
-  spec after = model.inserted(index, item, vacant)
-
-  require has_distinct_keys(after.items)
-
-  claim every key: u64 {
-    value_among(after.items, key)
-      == if key == item.key { item.value } else { value_among(model.items, key) }
-  } by {
-    value_is_items(after.items, index)
-    prove every i in 0..model.items.size {
-      value_among(after.items, model.items[i].key) == model.items[i].value
-        and model.items[i].key != item.key
-    } by {
-      value_is_items(after.items, if i < index { i } else { i + 1 })
-    }
   }
 }
 
@@ -184,18 +144,11 @@ pub proof fn new_value_keeps_model(model: Model, slot: Int, value: u64) {
     after.cell(other)
       == if other == slot { Cell { ..model.cell(slot), value } } else { model.cell(other) }
   } by {
-    slot_facts(model, other)
-    slot_facts(model, slot)
     if other < slot {
       ranks_grow(model, other + 1, slot)
     } else if other > slot {
       ranks_grow(model, slot + 1, other)
     }
-  }
-
-  prove every i in -1..model.items.size + 1 { after.home(i) == model.home(i) }
-  prove every other in 0..model.slots() { after.is_placed_at(other) } by {
-    slot_facts(model, other)
   }
 }
 
@@ -243,25 +196,18 @@ pub proof fn removal_keeps_model(model: Model, slot: Int, gap: Int) {
   claim every other in 0..model.slots() {
     after.is_home(other) == (model.is_home(other) and not (other == home and model.is_alone(index)))
   } by {
-    prove every i in 0..model.items.size { i == index or after.is_home(model.home(i)) } by {
-      prove after.home(i - Int(i > index)) == model.home(i)
-    }
+    prove every i in 0..model.items.size { i == index or after.is_home(model.home(i)) }
 
     prove every i in 0..after.items.size {
       model.is_home(after.home(i)) and (after.home(i) != home or not model.is_alone(index))
     } by {
-      removed_homes(model, index, gap, i)
       homes_grow(model, index - 1, index)
       homes_grow(model, index, index + 1)
       if i < index { homes_grow(model, i, index - 1) } else { homes_grow(model, index + 1, i + 1) }
     }
-
-    homes_grow(model, index, index)
   }
 
-  prove after.is_sorted()
   ranks_grow(model, min(slot, gap), max(slot, gap))
-  slot_facts(model, gap)
   prove every other in 0..model.slots() { after.is_placed_at(other) } by {
     slot_facts(model, other)
     if other < slot {
@@ -271,13 +217,8 @@ pub proof fn removal_keeps_model(model: Model, slot: Int, gap: Int) {
     }
 
     slot_facts(model, slot)
-    removed_homes(model, index, gap, after.rank(other))
-    removed_homes(model, index, gap, after.rank(other) - 1)
     homes_grow(model, model.rank(other), model.rank(other) + 1)
-    homes_grow(model, model.rank(other) - 2, model.rank(other) - 1)
   }
-
-  prove after.is_placed()
 }
 
 pub proof fn removed_cell(model: Model, slot: Int, gap: Int, other: Int) {
@@ -319,34 +260,9 @@ pub proof fn removed_cell(model: Model, slot: Int, gap: Int, other: Int) {
     model.home(index) < model.home(index + 1)
   }
 
-  homes_grow(model, index, index + 1)
   removed_homes(model, index, gap, after.rank(other))
   removed_homes(model, index, gap, after.rank(other) - 1)
   prove after.is_taken(other) == (other != gap and model.is_taken(other))
-  unfold after.cell(other)
-  unfold model.cell(source)
-}
-
-pub proof fn removed_values(model: Model, index: Int, gap: Int) {
-  require 0 <= index < model.items.size
-
-  spec after = model.removed(index, gap)
-
-  require has_distinct_keys(model.items)
-
-  claim every key: u64 {
-    value_among(after.items, key)
-      == if key == model.items[index].key { none } else { value_among(model.items, key) }
-  } by {
-    prove has_distinct_keys(after.items)
-    prove every i in 0..model.items.size {
-      i == index or value_among(after.items, model.items[i].key) == model.items[i].value
-    } by {
-      value_is_items(after.items, i - Int(i > index))
-    }
-
-    prove every item in after.items { item.key != model.items[index].key }
-  }
 }
 
 pub proof fn removal_moves_nothing(model: Model, slot: Int, gap: Int) {
@@ -356,17 +272,4 @@ pub proof fn removal_moves_nothing(model: Model, slot: Int, gap: Int) {
   claim after.is_all_at_home()
 
   prove gap == slot
-  prove every other in 0..model.slots() {
-    not after.is_taken(other) or after.home(after.rank(other)) == other
-  } by {
-    slot_facts(model, other)
-    slot_facts(model, slot)
-    if other < slot {
-      ranks_grow(model, other + 1, slot)
-    } else if other > slot {
-      ranks_grow(model, slot + 1, other)
-    }
-
-    removed_homes(model, model.rank(slot), gap, after.rank(other))
-  }
 }

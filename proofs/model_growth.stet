@@ -40,12 +40,6 @@ pub proof fn packed_is_sorted(model: Model, layout: Layout, larger: Layout) {
   claim if larger.has_slot_for_every_key() { after.has_distinct_homes() }
 
   prove every i in 0..model.items.size {
-    after.items[i].address == new_address(larger, model.items[i].key)
-  } by {
-    unfold model.packed(larger)
-  }
-
-  prove every i in 0..model.items.size {
     larger.is_address_of(model.items[i].key, after.items[i].address)
       and larger.has_address(after.items[i].address)
   } by {
@@ -65,22 +59,6 @@ pub proof fn packed_is_sorted(model: Model, layout: Layout, larger: Layout) {
 pub proof fn packed_cell(model: Model, larger: Layout, slot: Int) {
   require 0 <= slot < larger.slots()
   claim model.packed(larger).cell(slot) == model.packed(larger).item_cell(slot)
-}
-
-pub proof fn packed_values(model: Model, larger: Layout) {
-  require has_distinct_keys(model.items)
-
-  spec after = model.packed(larger)
-  claim every key: u64 {
-    value_among(after.items, key) == value_among(model.items, key)
-  } by {
-    prove has_distinct_keys(after.items)
-    prove every i in 0..model.items.size {
-      value_among(after.items, model.items[i].key) == model.items[i].value
-    } by {
-      value_is_items(after.items, i)
-    }
-  }
 }
 
 // Says that `count` items are still packed, and that the rest are in place from `start` on.
@@ -131,19 +109,9 @@ pub proof fn spread_goes_on(model: Model, index: Int, start: Int) {
   claim after.is_spread(index, target) and after.has_distinct_homes() == model.has_distinct_homes()
   claim every slot in 0..model.slots() { after.is_home(slot) == model.is_home(slot) }
 
-  prove every i in -1..model.items.size + 1 { after.home(i) == model.home(i) }
-  prove after.is_sorted()
-  prove after.has_distinct_homes() == model.has_distinct_homes()
-  unfold model.is_spread(index + 1, start)
-  prove every slot in target..model.slots() { after.is_placed_at(slot) } by {
-    if slot >= start { prove model.is_placed_at(slot) }
-  }
+  prove every slot in target..model.slots() { after.is_placed_at(slot) }
 
-  if model.has_distinct_homes() {
-    homes_grow(model, index, index)
-    prove model.home(index) < model.home(index + 1)
-    prove after.is_at_home_from(index, target)
-  }
+  if model.has_distinct_homes() { prove after.is_at_home_from(index, target) }
 }
 
 pub proof fn shifted_cell(model: Model, index: Int, start: Int, target: Int, slot: Int) {
@@ -156,18 +124,6 @@ pub proof fn shifted_cell(model: Model, index: Int, start: Int, target: Int, slo
     } else {
       model.cell(slot)
     }
-
-  unfold model.is_spread(index + 1, start)
-  unfold model.shifted(index, target).cell(slot)
-  unfold model.cell(slot)
-}
-
-proof fn distinct_homes_are_apart(model: Model, i: Int, j: Int) {
-  require model.has_distinct_homes(), 0 <= i <= j < model.items.size
-  decreases j - i
-  claim model.home(j) - model.home(i) >= j - i
-
-  if i < j { distinct_homes_are_apart(model, i, j - 1) }
 }
 
 pub proof fn spread_ends(model: Model, count: Int, start: Int) {
@@ -175,15 +131,9 @@ pub proof fn spread_ends(model: Model, count: Int, start: Int) {
   claim model.is_valid()
   claim if model.has_distinct_homes() { model.is_all_at_home() }
 
-  unfold model.is_spread(count, start)
-  prove every slot in 0..model.slots() { model.is_placed_at(slot) }
   if model.has_distinct_homes() {
     prove every slot in 0..count { model.home(slot) == slot } by {
-      homes_grow(model, 0, 0)
-      homes_grow(model, count - 1, count - 1)
       prove model.home(count - 1) < model.home(count)
-      distinct_homes_are_apart(model, 0, slot)
-      distinct_homes_are_apart(model, slot, count - 1)
     }
   }
 }

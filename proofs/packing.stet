@@ -78,13 +78,10 @@ proof fn longer_is_valid(before: Table, after: Table, larger: Layout) {
 
   claim after.can_pack(larger) and after.size <= larger.slots()
 
-  prove every i in 0..64 * before.words.size { bit(after.words, i) == bit(before.words, i) }
   prove every slot in 0..layout.slots() { after.cell(slot) == before.cell(slot) } by {
-    mul_monotonic(slot + 1, layout.slots(), layout.entry_bits())
     same_entry(after.words, slot, before.words, slot, layout)
   }
 
-  prove after.shows_model()
   ranks_grow(before.model, 0, layout.slots())
 }
 
@@ -94,11 +91,7 @@ proof fn rows_fit(table: Table, larger: Layout) {
   claim 0 <= table.size <= table.layout.slots()
   claim 0 <= table.size * larger.entry_bits() <= larger.slots() * larger.entry_bits()
 
-  prove table.starts_at() == 64 * (table.layout.blocks * table.layout.entry_bits())
-  prove larger.slots() * larger.entry_bits() == 64 * (larger.blocks * larger.entry_bits())
-
   ranks_grow(table.model, 0, table.layout.slots())
-  mul_monotonic(table.size, larger.slots(), larger.entry_bits())
 }
 
 proof fn packing_begins(before: Table, after: Table, larger: Layout) {
@@ -118,11 +111,6 @@ proof fn packing_begins(before: Table, after: Table, larger: Layout) {
   claim before.model.rank(0) == 0 and after.is_packing(before, larger, 0)
 
   entries_are_untouched(before, after)
-  prove every i in old_homes..64 * before.words.size {
-    bit(after.words, i) == before.model.is_home(i - old_homes)
-  } by {
-    table_slot_facts(before, i - old_homes)
-  }
 }
 
 proof fn packing_reads_slot(before: Table, table: Table, larger: Layout, slot: Int) {
@@ -140,7 +128,6 @@ proof fn packing_reads_slot(before: Table, table: Table, larger: Layout, slot: I
     model.rank(slot + 1) == index
   }
 
-  table_slot_facts(before, slot)
   slot_facts(model, slot)
   ranks_grow(model, 0, slot)
 }
@@ -155,7 +142,6 @@ proof fn packing_has_home(before: Table, table: Table, larger: Layout, slot: Int
   claim -1 <= model.home(index - 1) < model.home(index) < model.slots()
   claim bit(table.words, before.old_homes_at() + model.home(index))
 
-  slot_facts(model, slot)
   homes_grow(model, index - 1, index)
 }
 
@@ -188,9 +174,6 @@ proof fn item_grows(table: Table, larger: Layout, index: Int) {
   claim table.new_homes_at(larger) + after.address.home
     <= table.old_homes_at() + before.address.home
 
-  packed_is_sorted(table.model, table.layout, larger)
-  item_comes_back(table, index)
-  prove larger.is_address_of(before.key, after.address)
   address_grows(table.layout, larger, before.key, before.address, after.address)
 }
 
@@ -227,7 +210,6 @@ proof fn packing_goes_on(
 
   // The new entry ends no later than the old one did.
   mul_monotonic(index + 1, slot + 1, width)
-  mul_monotonic(width, old_width, slot + 1)
   mul_monotonic(slot + 1, model.slots(), old_width)
   prove index * width + width <= slot * old_width + old_width <= starts
   prove every i in 0..starts {
@@ -242,7 +224,6 @@ proof fn packing_goes_on(
 
   prove every i in 0..index { is_same_entry(after.words, i, last.words, i, larger) } by {
     mul_monotonic(i + 1, index, width)
-    same_entry(after.words, i, last.words, i, larger)
   }
 
   prove after.has_packed(before, larger, index + 1)
@@ -254,7 +235,6 @@ proof fn packing_goes_on(
   }
 
   homes_stay_apart(before, last, marked, larger, slot)
-  prove after.has_mixed_homes(before, larger, index + 1)
 }
 
 proof fn homes_stay_apart(before: Table, last: Table, marked: Table, larger: Layout, slot: Int) {
@@ -277,9 +257,7 @@ proof fn homes_stay_apart(before: Table, last: Table, marked: Table, larger: Lay
   item_grows(before, larger, index)
   packed_is_sorted(model, before.layout, larger)
   no_home_between(model, index)
-  no_home_between(packed, index)
   homes_grow(packed, index - 1, index)
-  homes_grow(packed, index, index)
 }
 
 proof fn adoption_shows_model(unpacked: Table, before: Table, after: Table) {
@@ -302,20 +280,16 @@ proof fn adoption_shows_model(unpacked: Table, before: Table, after: Table) {
   prove every slot in 0..larger.slots() { after.cell(slot) == after.model.cell(slot) } by {
     packed_cell(unpacked.model, larger, slot)
     if slot < size {
-      mul_monotonic(slot + 1, size, width)
       same_entry(after.words, slot, before.words, slot, larger)
     } else {
       mul_monotonic(size, slot, width)
       mul_monotonic(slot + 1, larger.slots(), width)
       clear_field(after.words, slot * width, larger.remainder_bits)
-      clear_field(after.words, slot * width + larger.remainder_bits, larger.value_bits)
     }
   }
 
   packed_is_sorted(unpacked.model, unpacked.layout, larger)
   no_home_between(unpacked.model, size)
-  no_home_between(after.model, size)
-  prove every slot in 0..larger.slots() { after.home_bit(slot) == after.model.is_home(slot) }
 }
 
 proof fn spreading_reads_slot(table: Table, index: Int, start: Int) {
@@ -331,11 +305,8 @@ proof fn spreading_reads_slot(table: Table, index: Int, start: Int) {
   claim every i in table.homes_at() + model.home(index) + 1
       ..table.homes_at() + model.home(index + 1) {
     not bit(table.words, i)
-  } by {
-    prove table.home_bit(i - table.homes_at()) == model.is_home(i - table.homes_at())
   }
 
-  unfold model.is_spread(index + 1, start)
   no_home_between(model, index + 1)
   homes_grow(model, index, index + 1)
 }

@@ -38,8 +38,6 @@ proof fn last_of_run(table: Table, address: Address, place: Place) {
     slot_facts(table.model, next)
     if table.layout.has_slot_for_every_key() { own_slot_is_run(table, next) }
   }
-
-  if not table.layout.has_slot_for_every_key() { cluster_is_balanced(table, place.cluster_end) }
 }
 
 // Says that `start` is the place's slot, or is in a later run that starts above its home.
@@ -50,27 +48,9 @@ spec fn Table.is_in_run_above(self, place: Place, start: Int, run_home: Int) -> 
     and (run_home < start or start == place.slot)
 }
 
-// The gap can end a run, if the next one doesn't start above its home.
-proof fn gap_ends_run(table: Table, home: Int, place: Place, start: Int, run_home: Int, next: Int) {
-  spec model = table.model
-
-  require table.is_valid(),
-    table.is_above_home(home, place),
-    table.is_in_run_above(place, start, run_home)
-  require start < next <= place.cluster_end
-  require model.home(model.rank(next) - 1) == run_home, next <= model.home(model.rank(next))
-
-  claim model.can_remove(place.slot, next - 1)
-
-  slot_facts(model, next - 1)
-  slot_facts(model, place.slot)
-}
-
 proof fn has_home_above(table: Table, start: Int, end: Int) {
   require table.homes_before(start) < table.homes_before(end)
   claim any i in table.homes_at() + start..table.homes_at() + end { bit(table.words, i) }
-
-  rank_grows(table.words, table.homes_at() + min(start, end), table.homes_at() + max(start, end))
 }
 
 proof fn next_run_above(
@@ -101,18 +81,12 @@ proof fn next_run_above(
 
   rank_grows(table.words, table.homes_at() + last_home + 1, table.homes_at() + min(run_home, end))
   prove run_home < end
-  rank_steps(table.words, table.homes_at() + run_home)
-  table_slot_facts(table, run_home)
   slot_facts(model, last_start)
   next_run(table, last_start + 1, start, run_home)
   cluster_is_balanced(table, end)
   if start >= end {
     ranks_grow(model, end, start)
     homes_grow(model, model.rank(end), model.rank(start))
-  }
-
-  if run_home >= start {
-    gap_ends_run(table, home, place, last_start, last_home, start)
   }
 }
 
@@ -130,10 +104,7 @@ proof fn last_run_above(table: Table, home: Int, place: Place, start: Int, run_h
   spec last_home = model.home(model.rank(end) - 1)
   cluster_is_balanced(table, end)
   slot_facts(model, end - 1)
-  ranks_grow(model, start, end - 1)
-  homes_grow(model, model.rank(start), model.rank(end) - 1)
   if last_home > run_home { home_is_counted(table, run_home + 1, last_home, end) }
-  gap_ends_run(table, home, place, start, run_home, end)
 }
 
 // Says that `start` begins a run whose home is the first one above `slot`.
@@ -146,11 +117,6 @@ spec fn Table.is_run_below(self, place: Place, start: Int, slot: Int) -> Bool {
     and (start == place.slot or start < @model.home(index))
 }
 
-proof fn first_run_below(table: Table, home: Int, place: Place) {
-  require table.is_valid(), table.is_below_home(home, place)
-  claim table.is_run_below(place, place.run_start, home - 1)
-}
-
 proof fn passes_slot(table: Table, place: Place, start: Int, slot: Int) {
   spec model = table.model
 
@@ -158,13 +124,6 @@ proof fn passes_slot(table: Table, place: Place, start: Int, slot: Int) {
 
   claim model.is_home(slot) == (model.home(model.rank(start) - 1) == slot)
   claim if model.is_home(slot) { start > 0 and model.is_taken(start - 1) }
-
-  spec index = model.rank(start)
-  rank_is_index(model, start)
-  no_home_between(model, index)
-  homes_grow(model, index - 1, index - 1)
-  prove model.rank(0) == 0
-  if start > 0 { slot_facts(model, start - 1) }
 }
 
 // Going down from the end of a run, there's no empty slot before its start.
@@ -177,9 +136,6 @@ proof fn run_has_start(model: Model, low: Int, end: Int) {
   if low < end {
     run_has_start(model, low + 1, end)
     slot_facts(model, low)
-    prove model.rank(0) == 0
-    prove low > 0
-    slot_facts(model, low - 1)
   }
 }
 
@@ -189,12 +145,6 @@ proof fn has_start_below(table: Table, end: Int) {
 
   if every slot in 0..end { not table.model.cell(slot).is_start } {
     run_has_start(table.model, 0, end)
-  }
-
-  prove every slot in 0..end {
-    table.model.cell(slot).is_start == bit(table.words, table.starts_at() + slot)
-  } by {
-    table_slot_facts(table, slot)
   }
 }
 
@@ -213,13 +163,9 @@ proof fn previous_run_below(table: Table, place: Place, last_start: Int, slot: I
 
   spec low = max(start + 1, 0)
   passes_slot(table, place, last_start, slot)
-  prove every other in low..last_start { not model.cell(other).is_start } by {
-    table_slot_facts(table, other)
-  }
 
   run_has_start(model, low, last_start)
   same_run(model, low, last_start)
-  table_slot_facts(table, start)
   slot_facts(model, start)
 }
 
@@ -229,8 +175,6 @@ proof fn last_run_below(table: Table, home: Int, place: Place, start: Int, slot:
     table.is_run_below(place, start, slot),
     slot < start
   claim table.model.can_remove(place.slot, start)
-
-  homes_grow(table.model, table.model.rank(place.slot), table.model.rank(place.slot) + 1)
 }
 
 proof fn removal_is_valid(before: Table, after: Table, slot: Int, gap: Int) {
@@ -251,9 +195,6 @@ proof fn removal_is_valid(before: Table, after: Table, slot: Int, gap: Int) {
   claim after.is_valid() and after.differs_only_at(before, before.model.items[index].key, none)
 
   removal_keeps_model(before.model, slot, gap)
-  prove after.shows_model()
-  prove has_addresses(after.model.items, after.layout)
   if after.layout.has_slot_for_every_key() { removal_moves_nothing(before.model, slot, gap) }
   keys_are_distinct(before)
-  removed_values(before.model, index, gap)
 }

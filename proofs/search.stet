@@ -68,7 +68,6 @@ proof fn zeros_are_empty(table: Table) {
   prove every i in 0..64 * table.words.size { not bit(table.words, i) }
   prove every slot in 0..layout.slots() { table.cell(slot) == table.model.cell(slot) } by {
     clear_field(table.words, slot * layout.entry_bits(), layout.remainder_bits)
-    clear_field(table.words, slot * layout.entry_bits() + layout.remainder_bits, layout.value_bits)
   }
 }
 
@@ -90,14 +89,6 @@ spec fn Table.has_gaps_among(self, candidates: u64, block: Int, from: Int) -> Bo
   }
 }
 
-proof fn bits_in_neither(skipped: Int, a: u64, b: u64) {
-  require 0 <= skipped < 64
-  claim every k in 0..64 {
-    has_bit(~mask(skipped) & ~(a & ~mask(skipped)) & ~b, k)
-      == (k >= skipped and not has_bit(a, k) and not has_bit(b, k))
-  }
-}
-
 proof fn rows_are_words(table: Table, block: Int) {
   require table.is_valid(), 0 <= block < table.layout.blocks
 
@@ -107,11 +98,7 @@ proof fn rows_are_words(table: Table, block: Int) {
   claim every k in 0..64 {
     has_bit(table.words[starts], k) == table.model.cell(64 * block + k).is_start
       and has_bit(table.words[homes], k) == table.model.is_home(64 * block + k)
-  } by {
-    table_slot_facts(table, 64 * block + k)
   }
-
-  prove table.starts_at() == 64 * (table.layout.blocks * table.layout.entry_bits())
 }
 
 proof fn block_candidates(table: Table, block: Int, skipped: Int) {
@@ -123,7 +110,6 @@ proof fn block_candidates(table: Table, block: Int, skipped: Int) {
   claim table.has_gaps_among(candidates, block, 64 * block + skipped)
 
   rows_are_words(table, block)
-  bits_in_neither(skipped, homes, starts)
   prove every k in 0..64 {
     table.model.is_taken(64 * block + k) or not (has_bit(starts, k) or has_bit(homes, k))
   } by {
@@ -143,20 +129,7 @@ proof fn first_candidate(table: Table, candidates: u64, block: Int, from: Int) {
   }
 
   lowest_bit(candidates)
-  table_slot_facts(table, slot)
   slot_facts(table.model, slot)
-  prove every other in from..slot {
-    not has_bit(candidates, other - 64 * block) and table.model.is_taken(other)
-  }
-}
-
-proof fn no_candidates(table: Table, block: Int, from: Int) {
-  require from >= 64 * block, table.has_gaps_among(0, block, from)
-  claim table.model.all_taken(from, 64 * block + 64)
-
-  prove every slot in from..64 * block + 64 {
-    not has_bit(0, slot - 64 * block) and table.model.is_taken(slot)
-  }
 }
 
 proof fn ones_between(word: u64, start: Int, end: Int) {
@@ -169,7 +142,6 @@ proof fn ones_between(word: u64, start: Int, end: Int) {
     ones_between(word, start, end - 1)
     one_more_bit(word, end - 1)
     one_more_bit(word & ~mask(start), end - 1)
-    high_bits(word, start)
   }
 }
 
@@ -179,7 +151,6 @@ proof fn homes_in_block(table: Table, block: Int, start: Int, end: Int) {
     == table.homes_before(64 * block + end) - table.homes_before(64 * block + start)
 
   spec index = table.homes_at() / 64 + block
-  rows_are_words(table, block)
   rank_in_word(table.words, index, start)
   rank_in_word(table.words, index, end)
   ones_between(table.words[index], start, end)
@@ -193,15 +164,10 @@ proof fn homes_up_to(table: Table, index: Int, slot: Int) {
 
   claim table.homes_before(slot) == table.homes_before(after_last)
 
-  homes_grow(table.model, index - 1, index)
   no_home_between(table.model, index)
   prove every i in table.homes_at() + after_last..table.homes_at() + slot {
     not bit(table.words, i)
-  } by {
-    table_slot_facts(table, i - table.homes_at())
   }
-
-  rank_grows(table.words, table.homes_at() + after_last, table.homes_at() + slot)
 }
 
 // Counting up to `end` passes a home.
@@ -214,7 +180,6 @@ proof fn home_is_counted(table: Table, start: Int, home: Int, end: Int) {
 
   table_slot_facts(table, home)
   rank_grows(table.words, table.homes_at() + start, table.homes_at() + home)
-  rank_steps(table.words, table.homes_at() + home)
   rank_grows(table.words, table.homes_at() + home + 1, table.homes_at() + end)
 }
 
@@ -231,7 +196,6 @@ proof fn starts_match_homes(table: Table, slot: Int) {
     starts_match_homes(table, slot - 1)
     table_slot_facts(table, slot - 1)
     slot_facts(table.model, slot - 1)
-    rank_steps(table.words, table.starts_at() + slot - 1)
     if table.model.cell(slot - 1).is_start {
       homes_up_to(table, index, home)
       home_is_counted(table, home, home, home + 1)
@@ -247,7 +211,6 @@ proof fn cluster_is_balanced(table: Table, end: Int) {
   claim table.model.home(index - 1) < end <= table.model.home(index)
 
   if end < table.layout.slots() { slot_facts(table.model, end) }
-  homes_grow(table.model, index - 1, index)
   starts_match_homes(table, end)
   homes_up_to(table, index, end)
 }
@@ -259,7 +222,6 @@ proof fn has_enough_starts(table: Table, home: Int, end: Int) {
 
   cluster_is_balanced(table, end)
   rank_grows(table.words, table.homes_at(), table.homes_at() + home)
-  rank_grows(table.words, 0, table.starts_at())
 }
 
 proof fn counting_finds_run(table: Table, home: Int, slot: Int, end: Int) {
@@ -291,7 +253,6 @@ proof fn counting_finds_run(table: Table, home: Int, slot: Int, end: Int) {
   rank_is_index(model, slot)
   homes_grow(model, index - 1, index)
   if model.home(index - 1) >= home {
-    homes_grow(model, index - 1, index - 1)
     home_is_counted(table, home, model.home(index - 1), model.home(index - 1) + 1)
   }
 
@@ -302,14 +263,9 @@ proof fn counting_finds_run(table: Table, home: Int, slot: Int, end: Int) {
   }
 
   prove every other in slot..home { model.is_taken(other) } by {
-    slot_facts(model, other)
     if other > slot {
-      table_slot_facts(table, slot)
-      slot_facts(model, slot)
       ranks_grow(model, slot + 1, other)
       homes_grow(model, index, model.rank(other) - 1)
-    } else {
-      table_slot_facts(table, slot)
     }
   }
 }
@@ -326,10 +282,7 @@ proof fn own_slot_is_run(table: Table, home: Int) {
   claim if model.is_taken(home) { model.home(index) == home }
   claim table.homes_before(home + 1) == table.homes_before(home) + Int(table.home_bit(home))
 
-  table_slot_facts(table, home)
   slot_facts(model, home)
-  rank_steps(table.words, table.homes_at() + home)
-  if model.is_taken(home) { item_comes_back(table, index) }
 }
 
 proof fn item_comes_back(table: Table, index: Int) {
@@ -352,18 +305,8 @@ proof fn run_has_home(table: Table, address: Address, place: Place) {
   }
 
   spec index = table.model.rank(place.slot)
-  table_slot_facts(table, address.home)
-  slot_facts(table.model, address.home)
   rank_is_index(table.model, place.slot)
   no_home_between(table.model, index)
-  homes_grow(table.model, index, index)
-  if table.layout.has_slot_for_every_key() {
-    own_slot_is_run(table, address.home)
-  } else {
-    cluster_is_balanced(table, place.cluster_end)
-  }
-
-  if place.slot < place.cluster_end { slot_facts(table.model, place.slot) }
 }
 
 proof fn search_goes_on(table: Table, address: Address, place: Place) {
@@ -382,15 +325,9 @@ proof fn search_goes_on(table: Table, address: Address, place: Place) {
 
   table_slot_facts(table, place.slot)
   slot_facts(table.model, place.slot)
-  if table.layout.has_slot_for_every_key() {
-    item_comes_back(table, table.model.rank(place.slot))
-    prove remainder == address.remainder
-  } else if next.slot == place.cluster_end {
+  if table.layout.has_slot_for_every_key() {} else if next.slot == place.cluster_end {
     cluster_is_balanced(table, place.cluster_end)
-    slot_facts(table.model, address.home)
-    prove address.home < place.cluster_end
   } else {
-    table_slot_facts(table, next.slot)
     slot_facts(table.model, next.slot)
   }
 }
@@ -398,14 +335,6 @@ proof fn search_goes_on(table: Table, address: Address, place: Place) {
 proof fn keys_are_distinct(table: Table) {
   require table.is_valid()
   claim has_distinct_keys(table.model.items)
-
-  spec items = table.model.items
-  prove every j in 0..items.size {
-    every i in 0..j { items[i].key != items[j].key }
-  } by {
-    item_comes_back(table, i)
-    item_comes_back(table, j)
-  }
 }
 
 proof fn key_goes_with_address(table: Table, key: u64, address: Address) {
@@ -414,7 +343,6 @@ proof fn key_goes_with_address(table: Table, key: u64, address: Address) {
   spec items = table.model.items
   claim table.layout.has_address(address)
   claim every i in 0..items.size { (items[i].key == key) == (items[i].address == address) } by {
-    item_comes_back(table, i)
     same_address_same_key(table.layout, key, address, items[i].key, items[i].address)
   }
 
@@ -427,10 +355,6 @@ proof fn homeless_key_is_absent(table: Table, key: u64, address: Address) {
   claim table.home_bit(address.home) or table.value_of(key) is none
 
   key_goes_with_address(table, key, address)
-  table_slot_facts(table, address.home)
-  prove every i in 0..table.size { table.model.is_home(table.model.items[i].address.home) } by {
-    homes_grow(table.model, i, i)
-  }
 }
 
 pub proof fn place_has_value(table: Table, key: u64, address: Address, place: Place) {
@@ -443,12 +367,7 @@ pub proof fn place_has_value(table: Table, key: u64, address: Address, place: Pl
   spec index = table.model.rank(place.slot)
   key_goes_with_address(table, key, address)
   only_place(table.model, address, index)
-  if place.is_found {
-    keys_are_distinct(table)
-    value_is_items(table.model.items, index)
-    table_slot_facts(table, place.slot)
-    slot_facts(table.model, place.slot)
-  }
+  if place.is_found { table_slot_facts(table, place.slot) }
 }
 
 // Says that `next` is the first set bit at or after `start`.
@@ -472,25 +391,12 @@ proof fn next_run(table: Table, slot: Int, start: Int, home: Int) {
   claim model.home(model.rank(start) - 1) == last_home and model.home(model.rank(start)) == home
 
   spec end = min(start, model.slots())
-  prove every other in slot..end { not model.cell(other).is_start } by {
-    table_slot_facts(table, other)
-  }
 
   same_run(model, slot, end)
-  no_home_between(model, model.rank(end))
-  homes_grow(model, model.rank(end) - 1, model.rank(end))
-  prove model.rank(model.slots()) == model.items.size
-  prove start < model.slots()
-  table_slot_facts(table, start)
   slot_facts(model, start)
-  table_slot_facts(table, model.home(model.rank(start)))
 }
 
 pub proof fn wide_keys_are_absent(table: Table, key: u64) {
   require table.is_valid()
   claim key <= mask(table.layout.key_bits) or table.value_of(key) is none
-
-  prove every item in table.model.items { item.key <= mask(table.layout.key_bits) } by {
-    prove table.layout.is_address_of(item.key, item.address)
-  }
 }

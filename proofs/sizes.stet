@@ -7,7 +7,6 @@ pub proof fn more_blocks_hold_more(small: Layout, large: Layout) {
   require small.key_bits == large.key_bits, small.blocks <= large.blocks
   claim small.capacity() <= large.capacity()
 
-  prove large.remainder_bits <= small.remainder_bits
   prove small.has_slot_for_every_key() or small.slots() <= 1 << small.key_bits
 }
 
@@ -24,8 +23,6 @@ pub proof fn more_blocks_cost_more(small: Layout, large: Layout) {
   if small.blocks < large.blocks {
     doublings_fit(u64(small.blocks), u64(large.blocks))
     prove small.entry_bits() + 1 <= width + doublings
-    mul_monotonic(1, width, doublings)
-    mul_monotonic(small.entry_bits() + 1, width * (doublings + 1), small.blocks)
     mul_monotonic(small.blocks * (doublings + 1), large.blocks, width)
   }
 }
@@ -37,8 +34,6 @@ proof fn doublings_fit(small: u64, large: u64) {
   claim doublings >= 0 and small * (doublings + 1) <= large
 
   prove small == 1 << (small.bit_width() - 1) and large >= 1 << (large.bit_width() - 1)
-  shift_of_sum(small.bit_width() - 1, doublings)
-  prove doublings + 1 <= 1 << doublings
   mul_monotonic(doublings + 1, 1 << doublings, small)
 }
 
@@ -70,7 +65,6 @@ proof fn no_more_blocks_fit(layout: Layout, doubled: Layout, chosen: Layout, max
     if other.blocks >= doubled.blocks {
       more_blocks_cost_more(doubled, other)
     } else {
-      prove u64(other.blocks).bit_width() <= u64(layout.blocks).bit_width()
       mul_monotonic(layout.block_bytes(), other.block_bytes(), other.blocks)
       more_blocks_hold_more(other, chosen)
     }

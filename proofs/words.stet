@@ -25,38 +25,16 @@ proof fn fits_in_bits(value: u64, width: Width) {
   claim (value <= mask(width)) == every k in 0..64 { k < width or not has_bit(value, k) } by bits
 }
 
-proof fn differing_bits(a: u64, b: u64) {
-  claim every k in 0..64 { has_bit(a ^ b, k) == (has_bit(a, k) != has_bit(b, k)) }
-}
-
-proof fn flips_across(low: u64, high: u64, offset: Int, changes: u64) {
-  require 0 <= offset < 64
-  claim every k in 0..64 {
-    has_bit(low ^ (changes <<% offset), k) == (has_bit(low, k) != has_bit(changes, k - offset))
-  }
-
-  claim every k in 0..64 {
-    has_bit(high ^ ((changes >> 1) >> (63 - offset)), k)
-      == (has_bit(high, k) != has_bit(changes, 64 + k - offset))
-  }
-}
-
 pub proof fn same_field(a: [u64], a_at: Int, b: [u64], b_at: Int, width: Int) {
   require every i in a_at..a_at + width { bit(a, i) == bit(b, i - a_at + b_at) }
   claim field(a, a_at, width) == field(b, b_at, width)
-
-  same_bits(field(a, a_at, width), field(b, b_at, width))
 }
 
 pub proof fn clear_field(words: [u64], at: Int, width: Int) {
   require every i in at..at + width { not bit(words, i) }
   claim field(words, at, width) == 0
-
-  same_bits(field(words, at, width), 0)
 }
 
 pub proof fn field_fits(words: [u64], at: Int, width: Width) {
   claim field(words, at, width) <= mask(width)
-
-  fits_in_bits(field(words, at, width), width)
 }
