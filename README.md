@@ -78,21 +78,37 @@ they're slowest.
 
 ## What's proved, and what's tested
 
-Proved, for calls that return:
-- The scramble can be undone, for every key of every width. So no two keys have the same hash.
-- The layout that's chosen fits in `max_bytes`, and after every call the table does too. For a table
-  that has grown, this relies on a check at run time, made at each growth, that the new size is no
-  more than the largest.
-- `insert` and `put` refuse a key or a value that's too wide. They refuse others only when the set
-  has `max_keys()` keys.
-- A refused `insert`, `put` or `reserve` leaves the set exactly as it was.
-- `has`, `get` and `remove` never allocate.
+These are proved of the real code, down to its bits, for every width, limit and series of calls:
+- **Answers are exact.** A new set is empty. `insert`, `put` and `remove` change their own key as the
+  table above says, and no other key or value. `has` and `get` report just what they left.
+- **Growth keeps every key and value.**
+- **A listing has each key once,** with its value, and nothing else. `size()` is the number of keys.
+- **`insert` and `put` refuse only what they must:** a key or a value that's too wide, or a new key
+  when the set has `max_keys()`. The refusal says which, and changes nothing.
+- **`reserve` makes the room.** It fails only for more than `max_keys()`, and then changes nothing.
+  Otherwise the set holds that many in all without a refusal, and without growing.
+- **The table fits in `max_bytes`** after every call, and so does the room that growth is told to
+  set aside. No layout that fits would hold more keys. A slot has only its remainder, its value and
+  two bits.
+- **No call panics or runs forever.** That's claimed of making a set, `insert`, `put`, `has`, `get`,
+  `remove`, `reserve` and each step of a listing. `prefetch` doesn't panic either.
+- `has`, `get` and `remove` never allocate, and nor does the rearranging of a table that's growing.
+
+The proofs stop at the machine. Running out of real memory still ends the program, and they say
+nothing about speed.
 
 Only tested:
-- That lookups, values, removals and listings are exact, before and after growth. They're compared
-  with a `Map` on random and deliberately crowded keys, and with a plain list on two million keys.
-- That a hash comes back from its slot and remainder.
-- That slots have no padding, and that no layout with more slots would fit.
+- **That real memory stays within the limit while the table grows.** That depends on the allocator.
+  On Linux, test/memory.sh grows sets to limits of 1 to 300 MB, and fails if the process's peak rises
+  by 0.5 MB more than the limit. Above 268 MB it also allows for one huge page of 2 MB. Other systems
+  haven't been measured. A copy of a set has no room set aside, so where the allocator can't grow a
+  list in place, it may hold its old table and its new one for a moment.
+- That `bytes()` reports the table's size, and that `max_keys()` is nine slots in ten.
+- That the scramble spreads keys evenly, and that a listing's order is spread over the table.
 
-Indexes and arithmetic are checked at run time. The process's peak memory was only measured by hand,
-on Linux. Growing to limits of 3, 100 and 700 MB, the whole benchmark peaked at 3.2, 100.3 and 701 MB.
+Tests also compare the set with a `Map` on random and deliberately crowded keys, and with a plain
+list on two million keys. No proved rule relies on a check at run time.
+
+To read the claims, start with exactset.stet, and then proved.stet, which has those about several
+calls. Their proof ties each table to a sorted list of its keys (model.stet), which no build
+contains. The lemmas are in proofs/.
