@@ -111,4 +111,5 @@ list on two million keys. No proved rule relies on a check at run time.
 
 To read the claims, start with exactset.stet, and then proved.stet, which has those about several
 calls. Their proof ties each table to a sorted list of its keys (model.stet), which no build
-contains. The lemmas are in proofs/.
+contains. The lemmas are in proofs/. A program that imports the package proves some of them again,
+which adds about half a minute to its first `stet prove` or release.

@@ -669,7 +669,7 @@ fn Entries.enter_next_block(edit self) -> Bool {
     invariant every i in 0..@table.size { before.is_pending(i) == (@table.turn_of(i) >= @counter) }
 
     block = reversed(@counter, counter_bits)
-    prove block == mirrored(@counter, @table.counter_bits())
+    proof mirrored_is_reversed(@counter, counter_bits)
     proof block_has_turn(@table, @counter)
     @counter += 1
     if block >= blocks { continue }

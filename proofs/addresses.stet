@@ -189,7 +189,27 @@ proof fn halves_rejoin(hash: u64, bits: Int, key_bits: KeyBits, remainder_bits: 
 
   spec remainder = ((hash <<% bits) >> 1) >> (63 - remainder_bits)
   spec fraction = (remainder <<% 1) <<% (63 - remainder_bits)
-  claim ((hash >> (64 - bits)) <<% (64 - bits)) | (fraction >> bits) == hash by bits
+  claim ((hash >> (64 - bits)) <<% (64 - bits)) | (fraction >> bits) == hash
+
+  // One search over all three shifts at once takes half a minute.
+  shift_adds_zeros(hash, 64 - key_bits, bits, 64 - remainder_bits)
+  only_zeros_are_dropped(hash <<% bits, remainder_bits)
+  halves_make_whole(hash, bits)
+}
+
+proof fn shift_adds_zeros(n: u64, zeros: Int, bits: Int, total: Int) {
+  require 0 <= zeros < 64, 0 <= bits < 64, total == min(zeros + bits, 64), n & mask(zeros) == 0
+  claim (n <<% bits) & mask(total) == 0 by { cases bits }
+}
+
+proof fn only_zeros_are_dropped(n: u64, kept: Int) {
+  require 0 <= kept <= 58, n & mask(64 - kept) == 0
+  claim (((n >> 1) >> (63 - kept)) <<% 1) <<% (63 - kept) == n by { cases kept }
+}
+
+proof fn halves_make_whole(n: u64, bits: Int) {
+  require 6 <= bits <= 58
+  claim ((n >> (64 - bits)) <<% (64 - bits)) | ((n <<% bits) >> bits) == n by { cases bits }
 }
 
 proof fn quotient_is_near(hash: Int, slots: Int, gap: Int, quotient: Int, rest: Int) {

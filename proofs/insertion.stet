@@ -48,6 +48,21 @@ proof fn place_allows_insertion(
   run_has_home(table, address, Place { ..place, slot: place.run_start })
 }
 
+proof fn own_slot_is_used(table: Table, address: Address, place: Place, vacant: Int) {
+  require table.is_valid(), table.layout.has_slot_for_every_key(), table.layout.has_address(address)
+  require table.is_place_of(address, place), not place.is_found, table.is_vacancy_for(place, vacant)
+  claim vacant == address.home and place.slot == address.home
+
+  // Nothing is in its home, or the search would have found it there.
+  own_slot_is_run(table, address.home)
+  if table.model.is_taken(address.home) {
+    item_comes_back(table, table.model.rank(address.home))
+    slot_facts(table.model, address.home)
+    prove table.model.has_at(address, table.model.rank(address.home))
+    only_place(table.model, address, table.model.rank(place.slot))
+  }
+}
+
 proof fn insertion_is_valid(before: Table, after: Table, item: Item, place: Place, vacant: Int) {
   spec index = before.model.rank(place.slot)
   spec home = item.address.home
@@ -71,7 +86,7 @@ proof fn insertion_is_valid(before: Table, after: Table, item: Item, place: Plac
   insertion_keeps_model(before.model, item, place.slot, vacant)
   prove has_addresses(after.model.items, after.layout)
   if after.layout.has_slot_for_every_key() {
-    prove vacant == home and place.slot == home
+    own_slot_is_used(before, item.address, place, vacant)
     insertion_moves_nothing(before.model, item)
   }
 

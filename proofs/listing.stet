@@ -80,11 +80,19 @@ proof fn reversing_twice(n: Int, bits: Int) {
   claim 0 <= reversed(n, bits) < 1 << bits and reversed(reversed(n, bits), bits) == n
 }
 
+proof fn mirrored_is_reversed(n: Int, bits: Int) {
+  require 0 <= bits <= 52, 0 <= n < 1 << bits
+  claim mirrored(n, bits) == reversed(n, bits)
+}
+
 proof fn mirroring_twice(n: Int, bits: Int) {
   require 0 <= bits <= 52, 0 <= n < 1 << bits
   claim 0 <= mirrored(n, bits) < 1 << bits and mirrored(mirrored(n, bits), bits) == n
 
+  // Without these steps, a program that imports the package doesn't always find the proof.
   reversing_twice(n, bits)
+  mirrored_is_reversed(n, bits)
+  mirrored_is_reversed(reversed(n, bits), bits)
 }
 
 proof fn turns_are_counted(table: Table) {
