@@ -268,7 +268,6 @@ pub inline fn previous_set(words: [u64], end: Int) -> Int {
     invariant every i in 64 * index + 64..end { not bit(words, i) }
     decreases index
 
-    proof zero_has_no_bits()
     prove every i in 64 * index..min(end, 64 * index + 64) {
       not has_bit(word, i - 64 * index) and not bit(words, i)
     }

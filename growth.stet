@@ -25,7 +25,6 @@ pub fn Table.grow(edit self, larger: Layout, room_bytes: Int) {
   @pack(larger)
   @adopt(larger, proof_only(longer))
   proof packed_is_sorted(before.model, before.layout, larger)
-  proof spread_begins(before.model, larger)
   @spread()
 }
 
@@ -136,8 +135,6 @@ fn Table.spread(edit self) {
   spec first = self
   var home = @layout.slots(), slot = @layout.slots(), is_last_of_run = true
   for packed in reverse 0..@size {
-    invariant @shows_model() and @model.is_spread(packed, slot) and @words.size == first.words.size
-
     // Items only change their slots.
     invariant @model.items == first.model.items and @model.slots() == @layout.slots()
     invariant home == @model.home(packed)

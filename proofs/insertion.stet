@@ -55,12 +55,7 @@ proof fn own_slot_is_used(table: Table, address: Address, place: Place, vacant: 
 
   // Nothing is in its home, or the search would have found it there.
   own_slot_is_run(table, address.home)
-  if table.model.is_taken(address.home) {
-    item_comes_back(table, table.model.rank(address.home))
-    slot_facts(table.model, address.home)
-    prove table.model.has_at(address, table.model.rank(address.home))
-    only_place(table.model, address, table.model.rank(place.slot))
-  }
+  if table.model.is_taken(address.home) { item_comes_back(table, table.model.rank(address.home)) }
 }
 
 proof fn insertion_is_valid(before: Table, after: Table, item: Item, place: Place, vacant: Int) {

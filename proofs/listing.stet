@@ -183,7 +183,6 @@ proof fn finds_next_run(entries: Entries, slot: Int) {
   }
 
   next_run(table, entries.slot, slot, home)
-  ranks_grow(model, entries.slot, slot)
   if model.rank(slot) > index { homes_grow(model, index, model.rank(slot) - 1) }
 }
 
@@ -218,7 +217,6 @@ proof fn cursor_moves_on(ready: Entries, slot: Int, homes: u64, home: Int, is_in
 
   prove is_in_run == (model.home(index + 1) == home)
   if not ready.is_in_run { lowest_bit(ready.homes) }
-  prove table.has_homes_above(homes, home / 64, home)
 }
 
 proof fn gives_one_entry(before: Entries, ready: Entries, after: Entries, slot: Int) {

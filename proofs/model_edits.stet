@@ -96,7 +96,6 @@ pub proof fn inserted_cell(model: Model, item: Item, slot: Int, vacant: Int, oth
   ranks_grow(model, min(other, slot), max(other, slot))
   if other < slot { ranks_grow(model, other + 1, slot) }
   no_home_between(model, index)
-  homes_grow(model, index, index)
   if slot < model.slots() { slot_facts(model, slot) }
   slot_facts(model, vacant)
   if vacant >= slot { ranks_grow(model, slot, vacant) }
@@ -196,18 +195,11 @@ pub proof fn removal_keeps_model(model: Model, slot: Int, gap: Int) {
   claim every other in 0..model.slots() {
     after.is_home(other) == (model.is_home(other) and not (other == home and model.is_alone(index)))
   } by {
-    prove every i in 0..model.items.size { i == index or after.is_home(model.home(i)) }
-
     prove every i in 0..after.items.size {
       model.is_home(after.home(i)) and (after.home(i) != home or not model.is_alone(index))
-    } by {
-      homes_grow(model, index - 1, index)
-      homes_grow(model, index, index + 1)
-      if i < index { homes_grow(model, i, index - 1) } else { homes_grow(model, index + 1, i + 1) }
     }
   }
 
-  ranks_grow(model, min(slot, gap), max(slot, gap))
   prove every other in 0..model.slots() { after.is_placed_at(other) } by {
     slot_facts(model, other)
     if other < slot {
@@ -248,7 +240,6 @@ pub proof fn removed_cell(model: Model, slot: Int, gap: Int, other: Int) {
     ranks_grow(model, slot + 1, other)
   }
 
-  if slot + 1 < model.slots() { slot_facts(model, slot + 1) }
   if other > slot + 1 { ranks_grow(model, slot + 2, other) }
   prove if other != gap and model.is_taken(other) {
     after.rank(other) == model.rank(source) - Int(source > slot)

@@ -108,10 +108,6 @@ pub proof fn spread_goes_on(model: Model, index: Int, start: Int) {
   spec after = model.shifted(index, target)
   claim after.is_spread(index, target) and after.has_distinct_homes() == model.has_distinct_homes()
   claim every slot in 0..model.slots() { after.is_home(slot) == model.is_home(slot) }
-
-  prove every slot in target..model.slots() { after.is_placed_at(slot) }
-
-  if model.has_distinct_homes() { prove after.is_at_home_from(index, target) }
 }
 
 pub proof fn shifted_cell(model: Model, index: Int, start: Int, target: Int, slot: Int) {
@@ -132,8 +128,6 @@ pub proof fn spread_ends(model: Model, count: Int, start: Int) {
   claim if model.has_distinct_homes() { model.is_all_at_home() }
 
   if model.has_distinct_homes() {
-    prove every slot in 0..count { model.home(slot) == slot } by {
-      prove model.home(count - 1) < model.home(count)
-    }
+    prove every slot in 0..count { model.home(slot) == slot }
   }
 }

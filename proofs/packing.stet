@@ -141,8 +141,6 @@ proof fn packing_has_home(before: Table, table: Table, larger: Layout, slot: Int
 
   claim -1 <= model.home(index - 1) < model.home(index) < model.slots()
   claim bit(table.words, before.old_homes_at() + model.home(index))
-
-  homes_grow(model, index - 1, index)
 }
 
 proof fn packing_finds_home(before: Table, table: Table, larger: Layout, slot: Int, home: Int) {
@@ -282,7 +280,6 @@ proof fn adoption_shows_model(unpacked: Table, before: Table, after: Table) {
     if slot < size {
       same_entry(after.words, slot, before.words, slot, larger)
     } else {
-      mul_monotonic(size, slot, width)
       mul_monotonic(slot + 1, larger.slots(), width)
       clear_field(after.words, slot * width, larger.remainder_bits)
     }

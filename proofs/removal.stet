@@ -33,11 +33,7 @@ proof fn last_of_run(table: Table, address: Address, place: Place) {
 
   slot_facts(table.model, place.slot)
   slot_facts(table.model, address.home)
-  if next < table.layout.slots() {
-    table_slot_facts(table, next)
-    slot_facts(table.model, next)
-    if table.layout.has_slot_for_every_key() { own_slot_is_run(table, next) }
-  }
+  if next < table.layout.slots() { slot_facts(table.model, next) }
 }
 
 // Says that `start` is the place's slot, or is in a later run that starts above its home.
@@ -80,7 +76,6 @@ proof fn next_run_above(
   }
 
   rank_grows(table.words, table.homes_at() + last_home + 1, table.homes_at() + min(run_home, end))
-  prove run_home < end
   slot_facts(model, last_start)
   next_run(table, last_start + 1, start, run_home)
   cluster_is_balanced(table, end)

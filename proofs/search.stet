@@ -258,7 +258,6 @@ proof fn counting_finds_run(table: Table, home: Int, slot: Int, end: Int) {
 
   if slot < end and model.home(index) < home {
     table_slot_facts(table, slot)
-    slot_facts(model, slot)
     home_is_counted(table, model.home(index - 1) + 1, model.home(index), home)
   }
 

@@ -18,13 +18,7 @@ pub proof fn more_blocks_cost_more(small: Layout, large: Layout) {
   claim small.bytes() <= large.bytes()
   claim small.bytes() - 8 * small.blocks <= large.bytes() - 8 * large.blocks
 
-  spec doublings = u64(large.blocks).bit_width() - u64(small.blocks).bit_width()
-  spec width = large.entry_bits() + 1
-  if small.blocks < large.blocks {
-    doublings_fit(u64(small.blocks), u64(large.blocks))
-    prove small.entry_bits() + 1 <= width + doublings
-    mul_monotonic(small.blocks * (doublings + 1), large.blocks, width)
-  }
+  if small.blocks < large.blocks { doublings_fit(u64(small.blocks), u64(large.blocks)) }
 }
 
 proof fn doublings_fit(small: u64, large: u64) {
