@@ -8,9 +8,6 @@ const status_file: Path = "/proc/self/status"
 // This covers the set's own record, the stack, and rounding to pages.
 const slack_bytes = 500_000
 
-// A large table that has been moved is rounded up to whole pages of this size.
-const huge_page_bytes = 1 << 21
-
 type Way = insert | reserve | copied
 
 // Reads a line such as "VmHWM:  1234 kB".
@@ -49,7 +46,7 @@ fn grow(max_bytes: Size, way: Way) -> Int {
 
 fn allowed_bytes(max_bytes: Size, way: Way) -> Int {
   tables = if way is :copied { 2 } else { 1 }
-  tables * max_bytes + slack_bytes + if max_bytes > 1 << 28 { huge_page_bytes } else { 0 }
+  tables * max_bytes + slack_bytes
 }
 
 fn main() -> u8 {
