@@ -1,6 +1,7 @@
 // Grows a set to its limit, and fails if the process's real memory ever rose by more than that.
-// Its arguments are the limit in megabytes, and how to grow. It needs Linux.
-import exactset { ExactSet }
+// Its arguments are the limit in bytes, the widths of a key and a value, and how to grow. It needs
+// Linux.
+import exactset { ExactSet, KeyBits, ValueBits }
 import io
 
 const status_file: Path = "/proc/self/status"
@@ -8,7 +9,7 @@ const status_file: Path = "/proc/self/status"
 // This covers the set's own record, the stack, and rounding to pages.
 const slack_bytes = 500_000
 
-type Way = insert | reserve | copied
+type Way = insert | reserve | jump | copied
 
 // Reads a line such as "VmHWM:  1234 kB".
 fn status_bytes(field: Str) -> Int {
@@ -18,17 +19,21 @@ fn status_bytes(field: Str) -> Int {
 }
 
 fn fill(edit set: ExactSet, count: Int) {
-  for key in set.size()..count { set.insert(u64(key), 3) }
+  for key in set.size()..min(count, set.max_keys()) { set.insert(u64(key)) }
 }
 
 // Returns how much memory the tables take in the end.
-fn grow(max_bytes: Size, way: Way) -> Int {
-  var set = ExactSet(key_bits: 64, value_bits: 2, max_bytes)
+fn grow(edit set: ExactSet, way: Way) -> Int {
   match way {
     :insert => fill(edit set, set.max_keys())
+    // This passes through the same sizes as inserting does, and is much quicker.
     :reserve => {
       fill(edit set, 10_000)
-      while set.bytes() < max_bytes / 2 { set.reserve(min(set.bytes() / 4, set.max_keys())) }
+      for doublings in 1..set.max_keys().bit_width() { set.reserve(1 << doublings) }
+      set.reserve(set.max_keys())
+    }
+    :jump => {
+      fill(edit set, 100_000)
       set.reserve(set.max_keys())
     }
     // A copy doesn't have the room that the original set aside.
@@ -50,24 +55,28 @@ fn allowed_bytes(max_bytes: Size, way: Way) -> Int {
 }
 
 fn main() -> u8 {
-  args = Env.args()
-  megabytes = args.first()?.to_int() else 0
-  if not 1 <= megabytes <= 1_000_000 or args.size != 2 { return usage() }
-  way = Way.all.first_where(way => args[1] == way.name) else return usage()
+  [limit, key_width, value_width, way_name] = Env.args() else return usage()
+  max_bytes = Size.of(limit.to_int() else -1) else return usage()
+  key_bits = KeyBits.of(key_width.to_int() else -1) else return usage()
+  value_bits = ValueBits.of(value_width.to_int() else -1) else return usage()
+  way = Way.all.first_where(way => way_name == way.name) else return usage()
 
   // The first reading loads the code that reads.
   _ = status_bytes("VmRSS:")
   base_bytes = status_bytes("VmRSS:")
-  max_bytes = megabytes * 1_000_000
-  table_bytes = grow(max_bytes, way)
+  var set = ExactSet(key_bits, value_bits, max_bytes)
+  table_bytes = grow(edit set, way)
   peak = status_bytes("VmHWM:") - base_bytes
-  Console.print("{way.name}: tables of {table_bytes.with_commas()} peaked at {peak.with_commas()}")
+  Console.print(
+    "{way.name}, {key_bits} + {value_bits} bits: "
+      + "a limit of {max_bytes.with_commas()} peaked at {peak.with_commas()}"
+  )
   if peak < table_bytes - slack_bytes { panic("the measurement missed some of the table") }
   if peak > allowed_bytes(max_bytes, way) { panic("the set took more memory than its limit") }
   0
 }
 
 fn usage() -> u8 {
-  Log.line("usage: memory MEGABYTES insert|reserve|copied")
+  Log.line("usage: memory BYTES KEY_BITS VALUE_BITS insert|reserve|jump|copied")
   2
 }

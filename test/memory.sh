@@ -13,9 +13,21 @@ trap 'rm -rf "$folder"' EXIT
 stet build bench/memory.stet -o "$folder/memory"
 
 # If a table doesn't set its room aside, the lists that it outgrew add about 1 MB to these.
-for megabytes in 1 5 20; do "$folder/memory" $megabytes insert; done
+for bytes in 1000000 5000000 20000000; do "$folder/memory" $bytes 64 2 insert; done
 
-# A limit above 268 MB sets its room aside later than a lower one does.
-for megabytes in 5 100 300; do "$folder/memory" $megabytes reserve; done
+# The allocator treats lists differently by their size, and so does the set. So these limits rise by
+# two thirds at a time, from 1 MB to 460 MB, and each falls at its own place within a huge page.
+bytes=1000000
+while [ $bytes -lt 500000000 ]; do
+  for widths in "64 2" "36 0" "24 64"; do
+    for way in reserve jump; do "$folder/memory" $bytes $widths $way; done
+  done
+  bytes=$((bytes * 5 / 3))
+done
 
-"$folder/memory" 20 copied
+# A limit above 2^28 sets its room aside later than a lower one does.
+for bytes in 5000000 100000000 268435456 268435457 300000000; do
+  "$folder/memory" $bytes 64 2 reserve
+done
+
+"$folder/memory" 20000000 64 2 copied
