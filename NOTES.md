@@ -6,7 +6,7 @@
   fills completely.
 - Does the memory limit cover the moment of growing? It's taken to, since that's when a small laptop
   would run out. It counts the table, and not the set's own record of about 100 bytes, or the
-  system's rounding to whole pages. That rounding can reach 2 MB under a limit above 268 MB.
+  system's rounding to whole pages.
 - Does inserting a key again replace its value? It doesn't, since a search wants the first move that
   reached a position. `put` replaces it.
 

@@ -99,10 +99,10 @@ nothing about speed.
 
 Only tested:
 - **That real memory stays within the limit while the table grows.** That depends on the allocator.
-  On Linux, test/memory.sh grows sets to limits of 1 to 300 MB, and fails if the process's peak rises
-  by 0.5 MB more than the limit. Above 268 MB it also allows for one huge page of 2 MB. Other systems
-  haven't been measured. A copy of a set has no room set aside, so where the allocator can't grow a
-  list in place, it may hold its old table and its new one for a moment.
+  On Linux, test/memory.sh grows sets to limits of 1 to 460 MB, and fails if the process's peak rises
+  by 0.5 MB more than the limit. Other systems haven't been measured. A copy of a set has no room set
+  aside, so where the allocator can't grow a list in place, it may hold its old table and its new one
+  for a moment.
 - That `bytes()` reports the table's size, and that `max_keys()` is nine slots in ten.
 - That the scramble spreads keys evenly, and that a listing's order is spread over the table.
 

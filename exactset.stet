@@ -272,13 +272,25 @@ pub fn ExactSet.reserve(edit self, count: Int) fails Refusal {
   claim if fails or count <= old @room() { identical(self, old self) }
   claim @size() == old @size() and every key: u64 { @value_of(key) == (old self).value_of(key) }
   claim before Table.grow(_, _, room_bytes) { room_bytes <= old @max_bytes }
+  claim before Table.move_to_room(table, room_bytes) {
+    room_bytes <= old @max_bytes and 4 * table.bytes() <= old @max_bytes
+  }
+
   claim never panics
   claim terminates
 
   if count <= @table.layout.capacity() { return }
   if count > @max_keys() { fail :full }
   larger = @largest.step_for(count)
-  room = if should_set_aside_all(larger.bytes(), @max_bytes) { @largest } else { larger }
+  needs_all = should_set_aside_all(larger.bytes(), @max_bytes)
+  room = if needs_all { @largest } else { larger }
+
+  // The allocator rounds a large list that it extends up to whole pages of 2 MB, which would pass
+  // the limit. It doesn't do that to a new list.
+  if needs_all and not should_set_aside_all(@bytes(), @max_bytes) {
+    @table.move_to_room(room.bytes())
+  }
+
   proof more_blocks_cost_more(larger, @largest)
   proof if larger.blocks <= @table.layout.blocks { more_blocks_hold_more(larger, @table.layout) }
   proof more_blocks_cost_more(@table.layout, larger)

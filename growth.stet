@@ -1,10 +1,22 @@
-// Grows a table inside its own words, so that there's never a second table beside the first.
+// Grows a table inside its own words, so that a large one never has a second table beside it.
 //
 // Every layout keeps the keys in the same order, and a larger one never has wider entries. So one
 // pass upward can rewrite the entries and pack them at the start, and one pass downward can spread
 // them out to their new homes. Neither overwrites anything that it has yet to read.
 
 part of slots
+
+// Moves the table to a new list that has `room_bytes` in all. It's in both lists for a moment.
+pub fn Table.move_to_room(edit self, room_bytes: Int) {
+  require room_bytes >= 0
+  claim identical(self, old self)
+  claim never panics
+
+  var words = List<u64>()
+  words.reserve_exact(room_bytes / 8)
+  words.extend(@words)
+  @words = words
+}
 
 // Changes to a larger layout. `room_bytes` is how much memory to set aside, counting the table.
 pub fn Table.grow(edit self, larger: Layout, room_bytes: Int) {
