@@ -48,8 +48,11 @@ Keys and values are `u64`s. `insert` and `put` fail with a `Refusal`, which is `
 
 The table starts small, and doubles in place whenever nine slots in ten are taken. Its last step takes
 it to the largest layout within `max_bytes`. It never shrinks. Choose a limit that the machine really
-has, since running out of real memory ends the program. A copy of a set is a second table, with a
-limit of its own.
+has, since running out of real memory ends the program.
+
+A copy of a set is a second table, with a limit of its own. **A copy that grows can pass that limit**
+by about 2 MB, since it has no room set aside. To avoid that, make a new set and insert the first
+one's `entries()`.
 
 The scramble isn't secret. Someone who chooses keys to collide can make a set slow, though its
 answers stay right and it holds just as many.
@@ -100,9 +103,9 @@ nothing about speed.
 Only tested:
 - **That real memory stays within the limit while the table grows.** That depends on the allocator.
   On Linux, test/memory.sh grows sets to limits of 1 to 460 MB, and fails if the process's peak rises
-  by 0.5 MB more than the limit. Other systems haven't been measured. A copy of a set has no room set
-  aside, so where the allocator can't grow a list in place, it may hold its old table and its new one
-  for a moment.
+  by 0.5 MB more than the limit. For a copy of a set, it allows 2 MB more. Other systems haven't been
+  measured. Where the allocator can't grow a list in place, a copy may hold its old table and its new
+  one for a moment.
 - That `bytes()` reports the table's size, and that `max_keys()` is nine slots in ten.
 - That the scramble spreads keys evenly, and that a listing's order is spread over the table.
 

@@ -9,6 +9,9 @@ const status_file: Path = "/proc/self/status"
 // This covers the set's own record, the stack, and rounding to pages.
 const slack_bytes = 500_000
 
+// A copy has no room set aside, so it extends its list, which is rounded up to such pages.
+const huge_page_bytes = 1 << 21
+
 type Way = insert | reserve | jump | copied
 
 // Reads a line such as "VmHWM:  1234 kB".
@@ -22,12 +25,11 @@ fn fill(edit set: ExactSet, count: Int) {
   for key in set.size()..min(count, set.max_keys()) { set.insert(u64(key)) }
 }
 
-// Returns how much memory the tables take in the end.
-fn grow(edit set: ExactSet, way: Way) -> Int {
+fn grow(edit set: ExactSet, way: Way) {
   match way {
     :insert => fill(edit set, set.max_keys())
     // This passes through the same sizes as inserting does, and is much quicker.
-    :reserve => {
+    :reserve | :copied => {
       fill(edit set, 10_000)
       for doublings in 1..set.max_keys().bit_width() { set.reserve(1 << doublings) }
       set.reserve(set.max_keys())
@@ -36,22 +38,7 @@ fn grow(edit set: ExactSet, way: Way) -> Int {
       fill(edit set, 100_000)
       set.reserve(set.max_keys())
     }
-    // A copy doesn't have the room that the original set aside.
-    :copied => {
-      fill(edit set, set.max_keys() / 2)
-      var second = copy set
-      fill(edit second, second.max_keys())
-      if not set.has(0) { panic("the original changed") }
-      return set.bytes() + second.bytes()
-    }
   }
-
-  set.bytes()
-}
-
-fn allowed_bytes(max_bytes: Size, way: Way) -> Int {
-  tables = if way is :copied { 2 } else { 1 }
-  tables * max_bytes + slack_bytes
 }
 
 fn main() -> u8 {
@@ -61,18 +48,24 @@ fn main() -> u8 {
   value_bits = ValueBits.of(value_width.to_int() else -1) else return usage()
   way = Way.all.first_where(way => way_name == way.name) else return usage()
 
+  // The original is made before the first reading, so that only its copy is measured.
+  var original = ExactSet(key_bits, value_bits, max_bytes)
+  if way is :copied { fill(edit original, original.max_keys() / 2) }
+
   // The first reading loads the code that reads.
   _ = status_bytes("VmRSS:")
   base_bytes = status_bytes("VmRSS:")
-  var set = ExactSet(key_bits, value_bits, max_bytes)
-  table_bytes = grow(edit set, way)
+  var set = if way is :copied { copy original } else { ExactSet(key_bits, value_bits, max_bytes) }
+  grow(edit set, way)
   peak = status_bytes("VmHWM:") - base_bytes
+  if way is :copied and not original.has(0) { panic("the original changed") }
   Console.print(
     "{way.name}, {key_bits} + {value_bits} bits: "
       + "a limit of {max_bytes.with_commas()} peaked at {peak.with_commas()}"
   )
-  if peak < table_bytes - slack_bytes { panic("the measurement missed some of the table") }
-  if peak > allowed_bytes(max_bytes, way) { panic("the set took more memory than its limit") }
+  if peak < set.bytes() - slack_bytes { panic("the measurement missed some of the table") }
+  allowed_bytes = max_bytes + slack_bytes + if way is :copied { huge_page_bytes } else { 0 }
+  if peak > allowed_bytes { panic("the set took more memory than its limit") }
   0
 }
 
