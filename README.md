@@ -95,7 +95,8 @@ These are proved of the real code, down to its bits, for every width, limit and 
   two bits.
 - **No call panics or runs forever.** That's claimed of making a set, `insert`, `put`, `has`, `get`,
   `remove`, `reserve` and each step of a listing. `prefetch` doesn't panic either.
-- `has`, `get` and `remove` never allocate, and nor does the rearranging of a table that's growing.
+- `has`, `get`, `remove` and a listing never allocate, and nor does the rearranging of a table that's
+  growing.
 
 The proofs stop at the machine. Running out of real memory still ends the program, and they say
 nothing about speed.

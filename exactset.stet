@@ -357,6 +357,7 @@ pub Keys is Iterator {
 
     claim never panics
     claim terminates
+    claim never allocates
 
     @entries.next()?.key
   }

@@ -619,6 +619,7 @@ pub Entries is Iterator {
 
     claim never panics
     claim terminates
+    claim never allocates
 
     spec before = self
     var slot = @slot
