@@ -82,6 +82,7 @@ they're slowest.
 ## What's proved, and what's tested
 
 These are proved of the real code, down to its bits, for every width, limit and series of calls:
+- **Making a set fails only if the smallest table doesn't fit,** and then says what that table needs.
 - **Answers are exact.** A new set is empty. `insert`, `put` and `remove` change their own key as the
   table above says, and no other key or value. `has` and `get` report just what they left.
 - **Growth keeps every key and value.**

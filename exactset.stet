@@ -80,6 +80,14 @@ pub fn ExactSet.new(
   value_bits: ValueBits = 0,
   max_bytes: Size = Size.largest(),
 ) -> ExactSet fails TooLittleMemory {
+  // The smallest table has 64 slots, so a position implies six bits of a key.
+  spec needed_bytes = 64 * (max(key_bits - 6, 0) + value_bits + 2) / 8
+  claim if max_bytes < needed_bytes {
+    fails problem and problem == TooLittleMemory { max_bytes, needed_bytes }
+  } else {
+    succeeds
+  }
+
   claim if fails { max_bytes < 1000 }
   claim if succeeds { result.size() == 0 and result.max_bytes == max_bytes }
   claim if succeeds {
