@@ -85,7 +85,8 @@ These are proved of the real code, down to its bits, for every width, limit and 
 - **Making a set fails only if the smallest table doesn't fit,** and then says what that table needs.
 - **Answers are exact.** A new set is empty. `insert`, `put` and `remove` change their own key as the
   table above says, and no other key or value. `has` and `get` report just what they left.
-- **Growth keeps every key and value.**
+- **Growth keeps every key and value.** A new table is the smallest. It grows only when it must, and
+  then to under twice the slots that it needs at nine in ten.
 - **A listing has each key once,** with its value, and nothing else. `size()` is the number of keys.
 - **`insert` and `put` refuse only what they must:** a key or a value that's too wide, or a new key
   when the set has `max_keys()`. The refusal says which, and changes nothing.

@@ -68,9 +68,14 @@ pub spec fn ExactSet.refusal_of(self, key: u64, value: u64) -> Refusal? {
   if @value_of(key) is none and @size() == @max_keys() { :full } else { none }
 }
 
-// Says that the table is no larger than it was, unless its keys wouldn't have fitted.
+// Says that the table is the smallest, or has under twice the slots that `count` keys need.
+pub spec fn ExactSet.is_sized_for(self, count: Int) -> Bool { @table.layout.is_sized_for(count) }
+
+// Says that the table is no larger than it was, unless its keys wouldn't have fitted, and that it
+// then didn't grow too far.
 pub spec fn ExactSet.grew_only_if_full(self, before: ExactSet) -> Bool {
-  @size() > before.room() or (@room() == before.room() and @bytes() == before.bytes())
+  if @size() > before.room() { return @is_sized_for(@size()) }
+  @room() == before.room() and @bytes() == before.bytes()
 }
 
 // Makes an empty set. Its table starts small and grows as keys arrive, but never takes more than
@@ -89,7 +94,10 @@ pub fn ExactSet.new(
   }
 
   claim if fails { max_bytes < 1000 }
-  claim if succeeds { result.size() == 0 and result.max_bytes == max_bytes }
+  claim if succeeds {
+    result.size() == 0 and result.is_sized_for(0) and result.max_bytes == max_bytes
+  }
+
   claim if succeeds {
     every key: u64 { result.value_of(key) is none }
   }
@@ -266,6 +274,8 @@ fn ExactSet.grow_and_add(edit self, key: u64, value: u64) fails Refusal {
     @differs_only_at(old self, key, value) and @size() == old @size() + 1
   }
 
+  claim @grew_only_if_full(old self)
+
   @reserve(@table.size + 1)
   address = @address_of(key)
   place = @table.place_of(address)
@@ -277,7 +287,7 @@ fn ExactSet.grow_and_add(edit self, key: u64, value: u64) fails Refusal {
 // `:full` if that's more than `max_keys()`.
 pub fn ExactSet.reserve(edit self, count: Int) fails Refusal {
   claim if count > @max_keys() { fails :full } else { succeeds and @room() >= count }
-  claim if fails or count <= old @room() { identical(self, old self) }
+  claim if fails or count <= old @room() { identical(self, old self) } else { @is_sized_for(count) }
   claim @size() == old @size() and every key: u64 { @value_of(key) == (old self).value_of(key) }
   claim before Table.grow(_, _, room_bytes) { room_bytes <= old @max_bytes }
   claim before Table.move_to_room(table, room_bytes) {

@@ -77,15 +77,21 @@ pub spec fn Layout.is_step_to(self, largest: Layout) -> Bool {
     and (@blocks == largest.blocks or (@blocks < largest.blocks and u64(@blocks).is_power_of_two()))
 }
 
+// Says that this is the smallest layout, or that it has under twice the slots that `count` keys
+// need, at nine slots in ten.
+pub spec fn Layout.is_sized_for(self, count: Int) -> Bool {
+  @blocks == 1 or 9 * @slots() < 2 * 10 * count
+}
+
 // Returns the first layout that holds `count` keys, doubling from one block and ending with this
 // one.
 pub fn Layout.step_for(self, count: Int) -> Layout {
   require count <= @capacity()
-  claim result.is_step_to(self) and count <= result.capacity()
+  claim result.is_step_to(self) and count <= result.capacity() and result.is_sized_for(count)
 
   var step = Layout(@key_bits, @value_bits, 1)
   while step.capacity() < count {
-    invariant step.is_step_to(self)
+    invariant step.is_step_to(self) and step.is_sized_for(count)
     decreases @blocks - step.blocks
 
     step = Layout(@key_bits, @value_bits, min(2 * step.blocks, @blocks))
