@@ -113,7 +113,8 @@ Only tested:
 - That the scramble spreads keys evenly, and that a listing's order is spread over the table.
 
 Tests also compare the set with a `Map` on random and deliberately crowded keys, and with a plain
-list on two million keys. No proved rule relies on a check at run time.
+list on two million keys. test/importer.sh runs and proves the example above in a new program. No
+proved rule relies on a check at run time.
 
 To read the claims, start with exactset.stet, and then proved.stet, which has those about several
 calls. Their proof ties each table to a sorted list of its keys (model.stet), which no build
