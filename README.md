@@ -54,6 +54,9 @@ A copy of a set is a second table, with a limit of its own. **A copy that grows 
 by about 2 MB, since it has no room set aside. To avoid that, make a new set and insert the first
 one's `entries()`.
 
+Every listing starts from the same place, so emptying a set by removing `keys().first()` again and
+again takes quadratic time. For a queue of work, list one set while you fill the next, as the demo does.
+
 The scramble isn't secret. Someone who chooses keys to collide can make a set slow, though its
 answers stay right and it holds just as many.
 
