@@ -112,6 +112,7 @@ pub fn ExactSet.new(
   largest = largest_within(key_bits, value_bits, max_bytes)
     else fail TooLittleMemory { max_bytes, needed_bytes: Layout(key_bits, value_bits, 1).bytes() }
 
+  // The first table fits the limit, since it's no larger than the last.
   first = largest.step_for(0)
   proof more_blocks_cost_more(first, largest)
   ExactSet { table: Table(first), largest, max_bytes }
