@@ -10,12 +10,14 @@ stet new "$folder/user" tool empty > /dev/null
 cd "$folder/user"
 stet add "$package" puzzles/exactset > /dev/null
 
-# Writes a program whose main has these lines.
+# Writes a program whose main has these lines, below the functions in $helpers.
+helpers=
 write() {
   cat > src/main.stet <<END
 import puzzles/exactset { ExactSet }
 
 pub type Layer { seen: ExactSet }
+$helpers
 
 fn main() {
 $(printf '  %s\n' "$@")
@@ -57,3 +59,31 @@ set -- 'var layer = Layer { seen: ExactSet(64) }' 'var layers = List<Layer>()' '
 is_refused use-after-move "$@" 'layer.seen.insert(7)' \
   'Console.print("{layer.seen.has(7)} {layers[0].seen.has(7)}")'
 prints true "$@" 'layers[0].seen.insert(7)' 'Console.print("{layers[0].seen.has(7)}")'
+
+# Each way that Stet has to copy a value is tried on a set, and on each kind of thing that holds one.
+# A line gives the holder's type, its value and the way to its set.
+while IFS='|' read -r type value set; do
+  helpers="pub fn keep(take it: $type) -> $type { it }
+pub fn change(edit a: $type, b: $type) { a$set.insert(u64(b$set.size())) }"
+  set -- "var a: $type = $value"
+  insert="a$set.insert(7)"
+  both="Console.print(\"{a$set.size()} {b$set.size()}\")"
+
+  is_refused use-after-move "$@" 'var b = a' "b$set.insert(7)" "$both"
+  is_refused use-after-move "$@" 'b = keep(a)' "$insert" "$both"
+  is_refused use-after-move "$@" 'b = (a, 1).0' "$insert" "$both"
+  is_refused borrow-conflict "$@" 'b = a' "$insert" "$both"
+  is_refused borrow-conflict "$@" "for key in a$set.keys() { a$set.insert(key + 1) }"
+  is_refused edit-overlap "$@" 'change(edit a, a)'
+  is_refused unmet-trait "$@" 'b = List.filled(2, a)[1]' "$insert" "$both"
+
+  # Even this has to be refused, since its copy would have no room set aside.
+  is_refused unmet-trait "$@" 'b = copy a' "$insert" "$both"
+done <<END
+ExactSet|ExactSet(64)|
+Layer|Layer { seen: ExactSet(64) }|.seen
+List<ExactSet>|[ExactSet(64)]|[0]
+List<Layer>|[Layer { seen: ExactSet(64) }]|[0].seen
+(ExactSet, Int)|(ExactSet(64), 1)|.0
+Box<ExactSet>|Box.of(ExactSet(64))|
+END
