@@ -2,8 +2,7 @@
 
 ## Open questions about the spec
 - May a copy of a set pass its limit? Today one that grows can, by about 2 MB: a copy with a limit of
-  4.2 MB takes 6.3 MB. Stet also copies a set unasked, if it's stored and then used again. Making the
-  type `unique`, with a method that copies it, would stop both, but break programs that copy a set.
+  4.2 MB takes 6.3 MB.
 
 ## Rules that must always hold
 1. The set says that it has a key exactly when I put that key in and haven't taken it out.
@@ -14,6 +13,9 @@
    refusal changes nothing.
 6. A slot costs the part of the key that its position doesn't imply, the value and two bits. There's
    no padding.
+7. A set is never copied unless my program asks for a copy.
+8. A copy starts with exactly the original's keys and values, and after that no change to one shows
+   in the other.
 
 ## Other rules
 - A table is full when nine slots in ten are taken, except that one with a slot for every possible

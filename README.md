@@ -41,6 +41,7 @@ fn main() {
 | `keys()`, `entries()` | Goes through the keys, or the keys and values, in no particular order. |
 | `size()`, `max_keys()`, `bytes()` | The keys that it has, the most that its limit allows, and the memory that its table takes now. |
 | `reserve(count)` | Grows the table now, to hold `count` keys. |
+| `clone()` | Makes a copy, with the same widths, limit, keys, values, `bytes()` and listing order. |
 | `prefetch(key)` | Starts to load the memory for a key that you'll use soon. |
 
 Keys and values are `u64`s. `insert` and `put` fail with a `Refusal`, which is `:full`,
@@ -50,7 +51,12 @@ The table starts small, and doubles in place whenever nine slots in ten are take
 it to the largest layout within `max_bytes`. It never shrinks. Choose a limit that the machine really
 has, since running out of real memory ends the program.
 
-A copy of a set is a second table, with a limit of its own. **A copy that grows can pass that limit**
+`clone()` is the only way to copy a set. You can move a set, lend it, return it, and keep it in a
+record or a list and change it there. But a program that would need a second table doesn't build, as
+when it pushes a set onto a list and then uses the set's old name. The same goes for a record or a
+list that holds a set, and none of them has `copy` or `==`.
+
+A copy is a second table, with a limit of its own. **A copy that grows can pass that limit**
 by about 2 MB, since it has no room set aside. To avoid that, make a new set and insert the first
 one's `entries()`.
 

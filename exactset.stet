@@ -38,8 +38,9 @@ Refusal is Shown {
   }
 }
 
+// It's unique, so that a program can't take a second table's memory except by calling `clone`.
 // `largest` is the layout that the table ends with, if it grows as far as `max_bytes` allows.
-pub type ExactSet { table: Table, largest: Layout, max_bytes: Size }
+pub unique type ExactSet { table: Table, largest: Layout, max_bytes: Size }
   claim @table.bytes() <= @max_bytes and @largest.bytes() <= @max_bytes
   claim @table.layout.is_step_to(@largest) and @largest.holds_most_within(@max_bytes)
   claim @table.is_valid() and 0 <= @table.size <= @table.layout.capacity()
@@ -116,6 +117,20 @@ pub fn ExactSet.new(
   first = largest.step_for(0)
   proof more_blocks_cost_more(first, largest)
   ExactSet { table: Table(first), largest, max_bytes }
+}
+
+// Makes a second set with the same keys, values, widths and layout, and a limit of its own that's
+// the same size.
+pub fn ExactSet.clone(self) -> ExactSet {
+  claim every key: u64 { result.value_of(key) == @value_of(key) }
+  claim result.size() == @size() and result.max_keys() == @max_keys() and result.bytes() == @bytes()
+  claim identical(result.table, @table)
+    and result.largest == @largest
+    and result.max_bytes == @max_bytes
+  claim never panics
+  claim terminates
+
+  ExactSet { table: @table, largest: @largest, max_bytes: @max_bytes }
 }
 
 // How many keys the set has.

@@ -1,5 +1,11 @@
 import random
 
+// A set has no `==`, so this compares every field. A test, unlike a program, may `copy` a set.
+fn ExactSet.is_same_as(self, other: ExactSet) -> Bool {
+  ExactSet { table, largest, max_bytes } = other
+  @table == table and @largest == largest and @max_bytes == max_bytes
+}
+
 test "a key is found with its first value, until put replaces it" {
   var moves = ExactSet(key_bits: 36, value_bits: 5, max_bytes: 4096)
   expect moves.insert(0x8_7654_3210, 7) and not moves.insert(0x8_7654_3210, 9)
@@ -46,7 +52,7 @@ test "a full set refuses a new key and is unchanged, but still takes one that it
   expect set.insert(1 << 39) fails :full
   expect set.put(1 << 39, 1) fails :full
   expect not set.insert(0)
-  expect set == before
+  expect set.is_same_as(before)
   set.put(0, 15)
   expect set.get(0) == 15
 }
@@ -109,11 +115,38 @@ test "reserve makes room at once, or refuses and changes nothing" {
   before = copy set
   expect set.reserve(set.max_keys() + 1) fails :full
   set.reserve(-1)
-  expect set == before
+  expect set.is_same_as(before)
   set.reserve(400)
   bytes = set.bytes()
   for key in 0..400 { set.insert(u64(key)) }
   expect before.bytes() < bytes and set.bytes() == bytes and set.size() == 400
+}
+
+test "a copy starts as its original is, and then each goes its own way" {
+  var original = ExactSet(40, 4, 3000)
+  for key in 0..=575 { original.insert(u64(key), u64(key % 16)) }
+  var second = original.clone()
+  expect second.size() == 576 and second.max_keys() == 576 and second.bytes() == 2960
+  expect second.entries().list() == original.entries().list()
+  expect second.insert(1 << 39) fails :full
+  expect second.insert(1 << 40) fails :key_too_wide
+  expect second.put(0, 16) fails :value_too_wide
+
+  expect second.remove(21) == 5
+  original.put(0, 15)
+  expect second.get(0) == 0 and original.get(21) == 5
+  expect second.insert(1 << 39)
+  expect original.insert(1 << 39) fails :full
+}
+
+test "a copy with no limit grows, and its original doesn't" {
+  var original = ExactSet(64)
+  for key in 0..5000 { original.insert(u64(key)) }
+  var second = original.clone()
+  expect second.bytes() == 54_272
+  for key in 5000..100_000 { second.insert(u64(key)) }
+  expect second.size() == 100_000 and second.bytes() == 802_816
+  expect original.size() == 5000 and original.bytes() == 54_272
 }
 
 // Setting aside the whole of such a limit too soon once ended the program for lack of memory.
@@ -201,7 +234,7 @@ fn exercise(key_bits: KeyBits, value_bits: ValueBits, max_bytes: Size, crowds: [
   // Nothing is left behind, so it's the same as a set of that size that was never used.
   var unused = ExactSet(key_bits, value_bits, max_bytes)
   unused.reserve(pair.set.table.layout.capacity())
-  expect pair.set == unused
+  expect pair.set.is_same_as(unused)
 }
 
 type SpareBytes = Int where 0 <= it <= 1500
@@ -214,6 +247,32 @@ test "it agrees with a Map" (
   seed: u64,
 ) {
   exercise(key_bits, value_bits, 8 * (key_bits + value_bits + 1) + spare, crowds, seed)
+}
+
+test "a copy and its original each agree with a Map of their own" (
+  key_bits: KeyBits,
+  value_bits: ValueBits,
+  spare: SpareBytes,
+  crowd: Crowd,
+  seed: u64,
+) {
+  var pairs: List<Pair> = [Pair(key_bits, value_bits, 8 * (key_bits + value_bits + 1) + spare)]
+  var rng = random.new(seed)
+  keys = List.filled_by(2 * pairs[0].max_keys, _ => crowd.key(key_bits, edit rng))
+  for _ in 0..3 {
+    Pair { set, model, max_bytes, max_keys } = pairs[rng.below(pairs.size)]
+    second = set.clone()
+    expect second.entries().list() == set.entries().list() and second.bytes() == set.bytes()
+    pairs.push(Pair { set: second, model, max_bytes, max_keys })
+    for edit pair in pairs {
+      for _ in 0..rng.below(keys.size) {
+        call = Call.all[rng.below(Call.all.size)]
+        pair.call(call, keys[rng.below(keys.size)], rng.next() & mask(value_bits))
+      }
+    }
+
+    for pair in pairs { pair.compare_all() }
+  }
 }
 
 test "it agrees with a Map on each kind of crowded keys" {

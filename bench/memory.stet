@@ -55,7 +55,12 @@ fn main() -> u8 {
   // The first reading loads the code that reads.
   _ = status_bytes("VmRSS:")
   base_bytes = status_bytes("VmRSS:")
-  var set = if way is :copied { copy original } else { ExactSet(key_bits, value_bits, max_bytes) }
+  var set = if way is :copied {
+    original.clone()
+  } else {
+    ExactSet(key_bits, value_bits, max_bytes)
+  }
+
   grow(edit set, way)
   peak = status_bytes("VmHWM:") - base_bytes
   if way is :copied and not original.has(0) { panic("the original changed") }
