@@ -9,9 +9,6 @@ const status_file: Path = "/proc/self/status"
 // This covers the set's own record, the stack, and rounding to pages.
 const slack_bytes = 500_000
 
-// A copy has no room set aside, so it extends its list, which is rounded up to such pages.
-const huge_page_bytes = 1 << 21
-
 type Way = insert | reserve | jump | copied
 
 // Reads a line such as "VmHWM:  1234 kB".
@@ -69,8 +66,7 @@ fn main() -> u8 {
       + "a limit of {max_bytes.with_commas()} peaked at {peak.with_commas()}"
   )
   if peak < set.bytes() - slack_bytes { panic("the measurement missed some of the table") }
-  allowed_bytes = max_bytes + slack_bytes + if way is :copied { huge_page_bytes } else { 0 }
-  if peak > allowed_bytes { panic("the set took more memory than its limit") }
+  if peak > max_bytes + slack_bytes { panic("the set took more memory than its limit") }
   0
 }
 

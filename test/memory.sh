@@ -30,5 +30,5 @@ for bytes in 5000000 100000000 268435456 268435457 300000000; do
   "$folder/memory" $bytes 64 2 reserve
 done
 
-# A copy may pass its limit by a huge page, and comes nearest to that just above a multiple of one.
+# A list that's rounded up to huge pages would show most at a limit just above a multiple of one.
 for bytes in 500000 4200000 5000000 17000000 20000000; do "$folder/memory" $bytes 64 2 copied; done
