@@ -1,7 +1,7 @@
 // Grows a set to its limit, and fails if the process's real memory ever rose by more than that.
-// Its arguments are the limit in bytes, the widths of a key and a value, and how to grow. It needs
-// Linux.
-import exactset { ExactSet, KeyBits, ValueBits }
+// Its arguments are the limit in bytes, the widths of a key and a value, and how to grow. Given a
+// number of keys too, it starts from a copy of a set that has that many. It needs Linux.
+import exactset { ExactSet, KeyBits, Refusal, ValueBits }
 import io
 
 const status_file: Path = "/proc/self/status"
@@ -9,7 +9,7 @@ const status_file: Path = "/proc/self/status"
 // This covers the set's own record, the stack, and rounding to pages.
 const slack_bytes = 500_000
 
-type Way = insert | reserve | jump | copied
+type Way = insert | reserve | jump | stay
 
 // Reads a line such as "VmHWM:  1234 kB".
 fn status_bytes(field: Str) -> Int {
@@ -24,9 +24,13 @@ fn fill(edit set: ExactSet, count: Int) {
 
 fn grow(edit set: ExactSet, way: Way) {
   match way {
-    :insert => fill(edit set, set.max_keys())
+    :insert => {
+      fill(edit set, set.max_keys())
+      set.insert(u64(set.size())) catch Refusal.full | Refusal.key_too_wide { return }
+      panic("a full set took another key")
+    }
     // This passes through the same sizes as inserting does, and is much quicker.
-    :reserve | :copied => {
+    :reserve => {
       fill(edit set, 10_000)
       for doublings in 1..set.max_keys().bit_width() { set.reserve(1 << doublings) }
       set.reserve(set.max_keys())
@@ -35,42 +39,44 @@ fn grow(edit set: ExactSet, way: Way) {
       fill(edit set, 100_000)
       set.reserve(set.max_keys())
     }
+    :stay => {}
   }
 }
 
 fn main() -> u8 {
-  [limit, key_width, value_width, way_name] = Env.args() else return usage()
+  args = Env.args()
+  [limit, key_width, value_width, way_name, ..] = args else return usage()
   max_bytes = Size.of(limit.to_int() else -1) else return usage()
   key_bits = KeyBits.of(key_width.to_int() else -1) else return usage()
   value_bits = ValueBits.of(value_width.to_int() else -1) else return usage()
   way = Way.all.first_where(way => way_name == way.name) else return usage()
+  if args.size > 5 { return usage() }
+  is_copy = args.size == 5
 
   // The original is made before the first reading, so that only its copy is measured.
   var original = ExactSet(key_bits, value_bits, max_bytes)
-  if way is :copied { fill(edit original, original.max_keys() / 2) }
+  if is_copy { fill(edit original, args[4].to_int() else return usage()) }
 
   // The first reading loads the code that reads.
   _ = status_bytes("VmRSS:")
   base_bytes = status_bytes("VmRSS:")
-  var set = if way is :copied {
-    original.clone()
-  } else {
-    ExactSet(key_bits, value_bits, max_bytes)
-  }
-
+  var set = if is_copy { original.clone() } else { ExactSet(key_bits, value_bits, max_bytes) }
   grow(edit set, way)
   peak = status_bytes("VmHWM:") - base_bytes
-  if way is :copied and not original.has(0) { panic("the original changed") }
+
+  start = if is_copy { "a copy of {original.size().with_commas()} keys" } else { "a new set" }
   Console.print(
-    "{way.name}, {key_bits} + {value_bits} bits: "
+    "{way.name}, {key_bits} + {value_bits} bits, from {start} to {set.size().with_commas()}: "
       + "a limit of {max_bytes.with_commas()} peaked at {peak.with_commas()}"
   )
+  if original.size() > 0 and not original.has(0) { panic("the original changed") }
   if peak < set.bytes() - slack_bytes { panic("the measurement missed some of the table") }
   if peak > max_bytes + slack_bytes { panic("the set took more memory than its limit") }
+  if way is :stay and peak > set.bytes() + slack_bytes { panic("the set took more than its table") }
   0
 }
 
 fn usage() -> u8 {
-  Log.line("usage: memory BYTES KEY_BITS VALUE_BITS insert|reserve|jump|copied")
+  Log.line("usage: memory BYTES KEY_BITS VALUE_BITS insert|reserve|jump|stay [KEYS_TO_COPY]")
   2
 }
