@@ -1,14 +1,13 @@
 # Notes
 
 ## Open questions about the spec
-- May a copy of a set pass its limit? Today one that grows can, by about 2 MB: a copy with a limit of
-  4.2 MB takes 6.3 MB.
+None.
 
 ## Rules that must always hold
 1. The set says that it has a key exactly when I put that key in and haven't taken it out.
 2. A listing gives me back each of my keys once, and nothing else, however often the table grew.
 3. A key keeps the value that I gave it, whatever happens to other keys.
-4. The table never takes more memory than I allowed, even while it grows. For a copy, see above.
+4. No set, copy or not, takes more memory than I allowed, even while it grows.
 5. A key that fits the widths is refused only when the set holds as many as it said it could, and a
    refusal changes nothing.
 6. A slot costs the part of the key that its position doesn't imply, the value and two bits. There's

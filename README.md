@@ -56,9 +56,8 @@ record or a list and change it there. But a program that would need a second tab
 when it pushes a set onto a list and then uses the set's old name. The same goes for a record or a
 list that holds a set, and none of them has `copy` or `==`.
 
-A copy is a second table, with a limit of its own. **A copy that grows can pass that limit**
-by about 2 MB, since it has no room set aside. To avoid that, make a new set and insert the first
-one's `entries()`.
+A copy is a second table, with a limit of its own, which it keeps as a new set does. A copy of a
+small set takes only its `bytes()`, however high the limit is.
 
 Every listing starts from the same place, so emptying a set by removing `keys().first()` again and
 again takes quadratic time. For a queue of work, list one set while you fill the next, as the demo does.
@@ -115,9 +114,9 @@ nothing about speed.
 Only tested:
 - **That real memory stays within the limit while the table grows.** That depends on the allocator.
   On Linux, test/memory.sh grows sets to limits of 1 to 460 MB, and fails if the process's peak rises
-  by 0.5 MB more than the limit. For a copy of a set, it allows 2 MB more. Other systems haven't been
-  measured. Where the allocator can't grow a list in place, a copy may hold its old table and its new
-  one for a moment.
+  by 0.5 MB more than the limit. It does the same for copies of every size of table. That margin is
+  for rounding, and for small outgrown tables that the allocator keeps for reuse. Other systems
+  haven't been measured.
 - That `bytes()` reports the table's size, and that `max_keys()` is nine slots in ten.
 - That the scramble spreads keys evenly, and that a listing's order is spread over the table.
 

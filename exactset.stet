@@ -39,8 +39,16 @@ Refusal is Shown {
 }
 
 // It's unique, so that a program can't take a second table's memory except by calling `clone`.
-// `largest` is the layout that the table ends with, if it grows as far as `max_bytes` allows.
-pub unique type ExactSet { table: Table, largest: Layout, max_bytes: Size }
+pub unique type ExactSet {
+  table: Table,
+  // The layout that the table ends with, if it grows as far as `max_bytes` allows.
+  largest: Layout,
+  max_bytes: Size,
+  // Whether the table will move to a new list when it sets all its room aside.
+  is_yet_to_move: Bool,
+}
+  // It's in both lists for a moment, so it has to be well within the limit until then.
+  claim if @is_yet_to_move { 4 * @table.bytes() <= @max_bytes }
   claim @table.bytes() <= @max_bytes and @largest.bytes() <= @max_bytes
   claim @table.layout.is_step_to(@largest) and @largest.holds_most_within(@max_bytes)
   claim @table.is_valid() and 0 <= @table.size <= @table.layout.capacity()
@@ -116,7 +124,8 @@ pub fn ExactSet.new(
   // The first table fits the limit, since it's no larger than the last.
   first = largest.step_for(0)
   proof more_blocks_cost_more(first, largest)
-  ExactSet { table: Table(first), largest, max_bytes }
+  is_yet_to_move = not should_set_aside_all(first.bytes(), max_bytes)
+  ExactSet { table: Table(first), largest, max_bytes, is_yet_to_move }
 }
 
 // Makes a second set with the same keys, values, widths and layout, and a limit of its own that's
@@ -127,10 +136,18 @@ pub fn ExactSet.clone(self) -> ExactSet {
   claim identical(result.table, @table)
     and result.largest == @largest
     and result.max_bytes == @max_bytes
+  claim before Table.copy_to_room(_, room_bytes) {
+    @bytes() <= room_bytes <= @max_bytes and (room_bytes == @bytes() or 16 * @bytes() > @max_bytes)
+  }
+
   claim never panics
   claim terminates
 
-  ExactSet { table: @table, largest: @largest, max_bytes: @max_bytes }
+  // Room that's set aside can take a page of 2 MB at once. So the copy of a table that's a small
+  // part of its limit takes no more than that table, and waits until it grows.
+  is_yet_to_move = 16 * @bytes() <= @max_bytes or not should_set_aside_all(@bytes(), @max_bytes)
+  table = @table.copy_to_room(if is_yet_to_move { @bytes() } else { @largest.bytes() })
+  ExactSet { table, largest: @largest, max_bytes: @max_bytes, is_yet_to_move }
 }
 
 // How many keys the set has.
@@ -306,7 +323,7 @@ pub fn ExactSet.reserve(edit self, count: Int) fails Refusal {
   claim if fails or count <= old @room() { identical(self, old self) } else { @is_sized_for(count) }
   claim @size() == old @size() and every key: u64 { @value_of(key) == (old self).value_of(key) }
   claim before Table.grow(_, _, room_bytes) { room_bytes <= old @max_bytes }
-  claim before Table.move_to_room(table, room_bytes) {
+  claim before Table.copy_to_room(table, room_bytes) {
     room_bytes <= old @max_bytes and 4 * table.bytes() <= old @max_bytes
   }
 
@@ -321,8 +338,9 @@ pub fn ExactSet.reserve(edit self, count: Int) fails Refusal {
 
   // The allocator rounds a large list that it extends up to whole pages of 2 MB, which would pass
   // the limit. It doesn't do that to a new list.
-  if needs_all and not should_set_aside_all(@bytes(), @max_bytes) {
-    @table.move_to_room(room.bytes())
+  if needs_all and @is_yet_to_move {
+    @table = @table.copy_to_room(room.bytes())
+    @is_yet_to_move = false
   }
 
   proof more_blocks_cost_more(larger, @largest)

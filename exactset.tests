@@ -2,8 +2,11 @@ import random
 
 // A set has no `==`, so this compares every field. A test, unlike a program, may `copy` a set.
 fn ExactSet.is_same_as(self, other: ExactSet) -> Bool {
-  ExactSet { table, largest, max_bytes } = other
-  @table == table and @largest == largest and @max_bytes == max_bytes
+  ExactSet { table, largest, max_bytes, is_yet_to_move } = other
+  @table == table
+    and @largest == largest
+    and @max_bytes == max_bytes
+    and @is_yet_to_move == is_yet_to_move
 }
 
 test "a key is found with its first value, until put replaces it" {

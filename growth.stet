@@ -6,16 +6,16 @@
 
 part of slots
 
-// Moves the table to a new list that has `room_bytes` in all. It's in both lists for a moment.
-pub fn Table.move_to_room(edit self, room_bytes: Int) {
+// Returns a copy of the table, in a new list that has `room_bytes` in all.
+pub fn Table.copy_to_room(self, room_bytes: Int) -> Table {
   require room_bytes >= 0
-  claim identical(self, old self)
+  claim identical(result, self)
   claim never panics
 
   var words = List<u64>()
   words.reserve_exact(room_bytes / 8)
   words.extend(@words)
-  @words = words
+  Table { layout: @layout, size: @size, words, model: @model }
 }
 
 // Changes to a larger layout. `room_bytes` is how much memory to set aside, counting the table.
