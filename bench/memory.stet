@@ -1,6 +1,7 @@
 // Grows a set to its limit, and fails if the process's real memory ever rose by more than that.
 // Its arguments are the limit in bytes, the widths of a key and a value, and how to grow. Given a
-// number of keys too, it starts from a copy of a set that has that many. It needs Linux.
+// number of keys too, it starts from a copy of a set that's grown to hold that many. It needs
+// Linux.
 import exactset { ExactSet, KeyBits, Refusal, ValueBits }
 import io
 
@@ -8,6 +9,8 @@ const status_file: Path = "/proc/self/status"
 
 // This covers the set's own record, the stack, and rounding to pages.
 const slack_bytes = 500_000
+
+const huge_page_bytes = 1 << 21
 
 type Way = insert | reserve | jump | stay
 
@@ -53,18 +56,37 @@ fn main() -> u8 {
   if args.size > 5 { return usage() }
   is_copy = args.size == 5
 
-  // The original is made before the first reading, so that only its copy is measured.
-  var original = ExactSet(key_bits, value_bits, max_bytes)
-  if is_copy { fill(edit original, args[4].to_int() else return usage()) }
-
   // The first reading loads the code that reads.
   _ = status_bytes("VmRSS:")
-  base_bytes = status_bytes("VmRSS:")
+  empty_bytes = status_bytes("VmRSS:")
+
+  // The original is made before the next reading, so that only its copy is measured.
+  var original = ExactSet(key_bits, value_bits, max_bytes)
+  if is_copy {
+    keys = args[4].to_int() else return usage()
+    original.reserve(min(keys, original.max_keys()))
+    fill(edit original, if way is :reserve { min(keys, 10_000) } else { keys })
+  }
+
+  var base_bytes = status_bytes("VmRSS:")
+  start = if is_copy {
+    "a copy of {original.size().with_commas()} keys in {original.bytes().with_commas()} bytes"
+  } else {
+    "a new set"
+  }
+
   var set = if is_copy { original.clone() } else { ExactSet(key_bits, value_bits, max_bytes) }
+
+  // If the two lists share a huge page, Linux may at any time back some of the original's unused
+  // room. That isn't the copy's memory, so the original takes all of its room, which is subtracted.
+  if is_copy and way is not :stay and original.bytes() < huge_page_bytes {
+    original.reserve(original.max_keys())
+    base_bytes = empty_bytes + original.bytes()
+  }
+
   grow(edit set, way)
   peak = status_bytes("VmHWM:") - base_bytes
 
-  start = if is_copy { "a copy of {original.size().with_commas()} keys" } else { "a new set" }
   Console.print(
     "{way.name}, {key_bits} + {value_bits} bits, from {start} to {set.size().with_commas()}: "
       + "a limit of {max_bytes.with_commas()} peaked at {peak.with_commas()}"

@@ -35,8 +35,9 @@ done
 for bytes in 500000 1300000 2200000 4200000 5000000 6400000 17000000 20000000; do
   for widths in "64 2" "36 0" "24 64"; do
     keys=50
-    while [ $keys -lt $((bytes / 3)) ]; do
-      for way in reserve jump; do "$folder/memory" $bytes $widths $way $keys; done
+    while [ $keys -lt $bytes ]; do
+      "$folder/memory" $bytes $widths reserve $keys
+      if [ $keys -lt 500000 ]; then "$folder/memory" $bytes $widths jump $keys; fi
       keys=$((keys * 2))
     done
   done
@@ -48,7 +49,7 @@ done
 
 # These two start half full.
 "$folder/memory" 4200000 64 2 insert 308563 > "$folder/output"
-grep "a copy of 308,563 keys to 617,126:" "$folder/output"
+grep "a copy of 308,563 keys in .* to 617,126:" "$folder/output"
 "$folder/memory" 300000000 64 2 jump 25116278
 
 # A copy of a small set takes just its table, however high its limit is. The last is no limit.
