@@ -56,6 +56,10 @@ fn main() -> u8 {
   if args.size > 5 { return usage() }
   is_copy = args.size == 5
 
+  // The allocator keeps larger lists for reuse once a process has much else in memory.
+  other_bytes = Env.get("OTHER_BYTES")?.to_int() else 0
+  other = List.filled(other_bytes, u8(1))
+
   // The first reading loads the code that reads.
   _ = status_bytes("VmRSS:")
   empty_bytes = status_bytes("VmRSS:")
@@ -91,6 +95,7 @@ fn main() -> u8 {
     "{way.name}, {key_bits} + {value_bits} bits, from {start} to {set.size().with_commas()}: "
       + "a limit of {max_bytes.with_commas()} peaked at {peak.with_commas()}"
   )
+  if other.has(0) { panic("the other memory changed") }
   if original.size() > 0 and not original.has(0) { panic("the original changed") }
   if peak < set.bytes() - slack_bytes { panic("the measurement missed some of the table") }
   if peak > max_bytes + slack_bytes { panic("the set took more memory than its limit") }

@@ -47,6 +47,13 @@ for bytes in 268435456 268435457 300000000; do
   for keys in 50 50000 200000 3000000 7000000; do "$folder/memory" $bytes 64 2 reserve $keys; done
 done
 
+# A set keeps its limit in a program that has much else in memory, whether it's new or a copy.
+for bytes in 5000000 17000000 100000000 268435456 268435457 300000000; do
+  for keys in "" 50 10000 25000 50000 100000 200000 400000 800000; do
+    OTHER_BYTES=100000000 "$folder/memory" $bytes 64 2 reserve $keys
+  done
+done
+
 # These two start half full.
 "$folder/memory" 4200000 64 2 insert 308563 > "$folder/output"
 grep "a copy of 308,563 keys in .* to 617,126:" "$folder/output"
