@@ -136,17 +136,19 @@ pub fn ExactSet.clone(self) -> ExactSet {
   claim identical(result.table, @table)
     and result.largest == @largest
     and result.max_bytes == @max_bytes
+  claim before Table.copy_to_room(_, room_bytes) { @bytes() <= room_bytes <= @max_bytes }
   claim before Table.copy_to_room(_, room_bytes) {
-    @bytes() <= room_bytes <= @max_bytes and (room_bytes == @bytes() or 16 * @bytes() > @max_bytes)
+    if @bytes() <= 1 << 18 and 16 * @bytes() <= @max_bytes { room_bytes == @bytes() }
   }
 
   claim never panics
   claim terminates
 
-  // Room that's set aside can take a page of 2 MB at once. So the copy of a table that's a small
-  // part of its limit takes no more than that table, and waits until it grows.
-  is_yet_to_move = 16 * @bytes() <= @max_bytes or not should_set_aside_all(@bytes(), @max_bytes)
-  table = @table.copy_to_room(if is_yet_to_move { @bytes() } else { @largest.bytes() })
+  // Room that's set aside can take a page of 2 MB at once. So the copy of a small table takes no
+  // more than that table, and waits until it grows.
+  is_small = @bytes() <= min(small_table_bytes, @max_bytes / 16)
+  table = @table.copy_to_room(if is_small { @bytes() } else { @room_for(@bytes()) })
+  is_yet_to_move = is_small or not should_set_aside_all(@bytes(), @max_bytes)
   ExactSet { table, largest: @largest, max_bytes: @max_bytes, is_yet_to_move }
 }
 
@@ -333,20 +335,31 @@ pub fn ExactSet.reserve(edit self, count: Int) fails Refusal {
   if count <= @table.layout.capacity() { return }
   if count > @max_keys() { fail :full }
   larger = @largest.step_for(count)
-  needs_all = should_set_aside_all(larger.bytes(), @max_bytes)
-  room = if needs_all { @largest } else { larger }
+  room_bytes = @room_for(larger.bytes())
 
   // The allocator rounds a large list that it extends up to whole pages of 2 MB, which would pass
   // the limit. It doesn't do that to a new list.
-  if needs_all and @is_yet_to_move {
-    @table = @table.copy_to_room(room.bytes())
+  if @is_yet_to_move and should_set_aside_all(larger.bytes(), @max_bytes) {
+    @table = @table.copy_to_room(room_bytes)
     @is_yet_to_move = false
   }
 
   proof more_blocks_cost_more(larger, @largest)
   proof if larger.blocks <= @table.layout.blocks { more_blocks_hold_more(larger, @table.layout) }
   proof more_blocks_cost_more(@table.layout, larger)
-  @table.grow(larger, room.bytes())
+  @table.grow(larger, room_bytes)
+}
+
+// The allocator may keep an outgrown list of up to 4 MB, which would count against the limit. So a
+// table is only left in such a list while it's small.
+const small_table_bytes = 1 << 18
+const large_list_bytes = 1 << 23
+
+// How much memory to set aside for a table of this size, counting the table.
+fn ExactSet.room_for(self, table_bytes: Int) -> Int {
+  if should_set_aside_all(table_bytes, @max_bytes) { return @largest.bytes() }
+  if table_bytes <= small_table_bytes or @max_bytes == Size.largest() { return table_bytes }
+  max(table_bytes, min(large_list_bytes, @largest.bytes()))
 }
 
 // Making a list longer can mean holding two copies of it for a moment. So before a table is large
