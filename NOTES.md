@@ -1,7 +1,12 @@
 # Notes
 
 ## Open questions about the spec
-None.
+- Is it enough to warn of the one copy that the package can't refuse? Stet's runtime copies any value,
+  even a unique one, that passes between a shared value and a request, a pool task or an isolated
+  call. A 50 MB set then peaks at 100 MB, against rules 4 and 7. README.md gives a way around it.
+- Does the limit count huge pages that a set shares with the rest of the program? It's taken not to.
+  Beside 100 MB of other data, a set with a limit of 3 MB, new or copied, can raise the process's
+  memory by 6 or 7 MB. Limits of 4.2 MB and up aren't affected.
 
 ## Rules that must always hold
 1. The set says that it has a key exactly when I put that key in and haven't taken it out.

@@ -21,6 +21,10 @@ fn main() {
   if seen.get(0x8_7654_3210) is some(move) { Console.print("reached by move {move}") }
   for entry in seen.entries() { Console.print("{entry.key.hex(9)} has {entry.value}") }
 
+  var branch = seen.clone()
+  branch.put(0x8_7654_3210, 9)
+  for entry in branch.entries() { Console.print("in the copy, it has {entry.value}") }
+
   var key: u64 = 0
   loop {
     seen.insert(key) catch Refusal.full { break }
@@ -51,13 +55,20 @@ The table starts small, and doubles in place whenever nine slots in ten are take
 it to the largest layout within `max_bytes`. It never shrinks. Choose a limit that the machine really
 has, since running out of real memory ends the program.
 
-`clone()` is the only way to copy a set. You can move a set, lend it, return it, and keep it in a
+`clone()` is how to copy a set. You can move a set, lend it, return it, and keep it in a
 record or a list and change it there. But a program that would need a second table doesn't build, as
 when it pushes a set onto a list and then uses the set's old name. The same goes for a record or a
 list that holds a set, and none of them has `copy` or `==`.
 
 A copy is a second table, with a limit of its own, which it keeps as a new set does. A copy of a
-small set takes only its `bytes()`, however high the limit is.
+small set, up to 256 KB and a sixteenth of its limit, takes only its `bytes()`, however high that
+limit is. A larger one may take up to 2 MB more straight away, within its limit.
+
+**One kind of copy can't be refused.** When a server's request, a pool task or a `tasks.isolated`
+call hands a set to a `shared` value, takes one from it, or calls `Frozen.of` on one, Stet's runtime
+copies the table and then frees the first. That takes twice the memory for a moment, and the set may
+then pass its limit by 2 MB as it grows. So make such a set in a method of the shared value, and
+leave it there.
 
 Every listing starts from the same place, so emptying a set by removing `keys().first()` again and
 again takes quadratic time. For a queue of work, list one set while you fill the next, as the demo does.
@@ -95,18 +106,23 @@ These are proved of the real code, down to its bits, for every width, limit and 
   table above says, and no other key or value. `has` and `get` report just what they left.
 - **Growth keeps every key and value.** A new table is the smallest. It grows only when it must, and
   then to under twice the slots that it needs at nine in ten.
+- **A copy starts as its original is,** bit for bit, with the same widths and limit. All the rules
+  here then hold of it too. A small one is told to set aside only its table.
 - **A listing has each key once,** with its value, and nothing else. `size()` is the number of keys.
 - **`insert` and `put` refuse only what they must:** a key or a value that's too wide, or a new key
   when the set has `max_keys()`. The refusal says which, and changes nothing.
 - **`reserve` makes the room.** It fails only for more than `max_keys()`, and then changes nothing.
   Otherwise the set holds that many in all without a refusal, and without growing.
-- **The table fits in `max_bytes`** after every call, and so does the room that growth is told to
-  set aside. No layout that fits would hold more keys. A slot has only its remainder, its value and
-  two bits.
-- **No call panics or runs forever.** That's claimed of making a set, `insert`, `put`, `has`, `get`,
-  `remove`, `reserve` and each step of a listing. `prefetch` doesn't panic either.
+- **The table fits in `max_bytes`** after every call, and so does the room that growth or `clone` is
+  told to set aside. No layout that fits would hold more keys. A slot has only its remainder, its
+  value and two bits.
+- **No call panics or runs forever.** That's claimed of making a set, `clone`, `insert`, `put`,
+  `has`, `get`, `remove`, `reserve` and each step of a listing. `prefetch` doesn't panic either.
 - `has`, `get`, `remove` and a listing never allocate, and nor does the rearranging of a table that's
   growing.
+
+The compiler itself refuses an unasked copy, and keeps a change to one set out of another.
+test/copies.sh checks that such programs don't build.
 
 The proofs stop at the machine. Running out of real memory still ends the program, and they say
 nothing about speed.
@@ -114,9 +130,12 @@ nothing about speed.
 Only tested:
 - **That real memory stays within the limit while the table grows.** That depends on the allocator.
   On Linux, test/memory.sh grows sets to limits of 1 to 460 MB, and fails if the process's peak rises
-  by 0.5 MB more than the limit. It does the same for copies of every size of table. That margin is
-  for rounding, and for small outgrown tables that the allocator keeps for reuse. Other systems
-  haven't been measured.
+  by 0.5 MB more than the limit. It does the same for copies of every size of table, and beside
+  100 MB of other data. The margin is for rounding, and for small outgrown tables that the allocator
+  keeps for reuse. Other systems haven't been measured.
+
+  In a program that's already that large, a table with a limit under 4.2 MB shares the allocator's
+  huge pages with other data, so the process can rise by about 4 MB more than that limit.
 - That `bytes()` reports the table's size, and that `max_keys()` is nine slots in ten.
 - That the scramble spreads keys evenly, and that a listing's order is spread over the table.
 

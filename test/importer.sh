@@ -15,6 +15,7 @@ stet run src/main.stet > "$folder/output"
 diff - "$folder/output" <<END
 reached by move 7
 876543210 has 7
+in the copy, it has 9
 full at 288000 keys, in 1000000 bytes
 END
 
