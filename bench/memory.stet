@@ -10,8 +10,6 @@ const status_file: Path = "/proc/self/status"
 // This covers the set's own record, the stack, and rounding to pages.
 const slack_bytes = 500_000
 
-const huge_page_bytes = 1 << 21
-
 type Way = insert | reserve | jump | stay
 
 // Reads a line such as "VmHWM:  1234 kB".
@@ -64,7 +62,6 @@ fn main() -> u8 {
   _ = status_bytes("VmRSS:")
   empty_bytes = status_bytes("VmRSS:")
 
-  // The original is made before the next reading, so that only its copy is measured.
   var original = ExactSet(key_bits, value_bits, max_bytes)
   if is_copy {
     keys = args[4].to_int() else return usage()
@@ -81,9 +78,9 @@ fn main() -> u8 {
 
   var set = if is_copy { original.clone() } else { ExactSet(key_bits, value_bits, max_bytes) }
 
-  // If the two lists share a huge page, Linux may at any time back some of the original's unused
-  // room. That isn't the copy's memory, so the original takes all of its room, which is subtracted.
-  if is_copy and way is not :stay and original.bytes() < huge_page_bytes {
+  // Linux may at any time make a huge page that takes in some of the original's unused room. That
+  // isn't the copy's memory, so the original takes all of its room, which is subtracted.
+  if is_copy and way is not :stay {
     original.reserve(original.max_keys())
     base_bytes = empty_bytes + original.bytes()
   }
