@@ -1,12 +1,9 @@
 # Notes
 
 ## Open questions about the spec
-- Is it enough to warn of the one copy that the package can't refuse? Stet's runtime copies any value,
-  even a unique one, that passes between a shared value and a request, a pool task or an isolated
-  call. A 50 MB set then peaks at 100 MB, against rules 4 and 7. README.md gives a way around it.
-- Does the limit count huge pages that a set shares with the rest of the program? It's taken not to.
-  Beside 100 MB of other data, a set with a limit of 3 MB, new or copied, can raise the process's
-  memory by 6 or 7 MB. Limits of 4.2 MB and up aren't affected.
+- Must a walk, or removing by value, take linear time even on keys that were chosen to collide? It's
+  taken not to. A step looks its place up again, as `get` does, so keys that slow `get` and `remove`
+  slow these too.
 
 ## Rules that must always hold
 1. The set says that it has a key exactly when I put that key in and haven't taken it out.
@@ -20,14 +17,33 @@
 7. A set is never copied unless my program asks for a copy.
 8. A copy starts with exactly the original's keys and values, and after that no change to one shows
    in the other.
+9. A walk gives each key that stays in the set exactly once, and no key twice, whatever I change
+   between steps and however often the table grows.
+10. A step never gives a key or a value that the set doesn't have at that moment.
+11. Removing by value takes exactly the keys that have that value.
 
 ## Other rules
 - A table is full when nine slots in ten are taken, except that one with a slot for every possible
   key fills completely.
 - The limit covers the moment of growing. It doesn't count the set's own record of about 100 bytes,
-  or rounding to ordinary pages.
+  rounding to ordinary pages, or huge pages that the set shares with the program's other data.
+- Rules 4 and 7 don't cover the copy that Stet's runtime makes of a set that passes to or from a
+  shared value. README.md's warning is enough for that.
 - Inserting a key again keeps its first value. `put` replaces it.
 - A key that's too wide for the set is simply absent to `has`, `get` and `remove`.
 - A full set still accepts `insert` and `put` for a key that it has.
 - The same calls always give the same listing order. That order is spread over the table, so copying
   one set into another takes linear time.
+- A step never changes the set. A key that's added or removed during a walk may be given or not, and a
+  walk that has ended stays ended.
+- A walk for one value gives only keys that have it when they're given, and misses none that has it
+  throughout. A value that's too wide matches nothing, in a walk or when removing by value.
+- The same calls always give the same order of a walk, which needn't be the listing's.
+- A walk has a small fixed size, and takes no other memory. A copy of it goes on from the same place,
+  in the set or in a copy of the set. On an unrelated set it may miss keys, but doesn't crash.
+- A whole walk takes time in proportion to the table's size. Calls that are made in its order are about
+  as fast as in a listing's, unless the walked table grows many times over.
+- Removing by value takes no extra memory, and time in proportion to the table's size. The table keeps
+  its size, and the room is free for any keys. To a walk, it's like removing those keys one by one.
+- The demo gives its whole limit to one set, keeps no queue or layer beside it, and prints a shortest
+  solution.
