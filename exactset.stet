@@ -427,3 +427,13 @@ pub Keys is Iterator {
     @entries.next()?.key
   }
 }
+
+// A place in a walk through a set. It doesn't borrow the set, so the set may change between steps.
+pub type Walk { cursor: slots.Cursor }
+
+// Starts a walk through all the keys, or through just those that have `value`.
+pub fn ExactSet.walk(self, value: u64? = none) -> Walk { Walk { cursor: @table.cursor(value) } }
+
+// Returns the next key and its value, or none if the walk has ended. A key that stays in the set is
+// given exactly once. One that's added or removed meanwhile is given at most once.
+pub fn Walk.step(edit self, set: ExactSet) -> Entry? { @cursor.step(set.table) }

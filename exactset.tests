@@ -152,6 +152,150 @@ test "a copy with no limit grows, and its original doesn't" {
   expect original.size() == 5000 and original.bytes() == 54_272
 }
 
+// Returns a set of the keys below `count`, each with as many of its low bits as fit for its value.
+fn numbered(
+  key_bits: KeyBits,
+  value_bits: ValueBits,
+  count: Int,
+  max_bytes: Size = Size.largest(),
+) -> ExactSet {
+  var set = ExactSet(key_bits, value_bits, max_bytes)
+  for key in 0..count { set.insert(u64(key), u64(key) & mask(value_bits)) }
+  set
+}
+
+fn keys_below(count: Int) -> List<u64> { List.filled_by(count, key => u64(key)) }
+
+fn sorted_keys(entries: [Entry]) -> List<u64> { entries.map(entry => entry.key).sorted() }
+
+// Steps to the end, and returns what was given.
+fn Walk.finish(edit self, set: ExactSet) -> List<Entry> {
+  var given = List<Entry>()
+  while @step(set) is some(entry) { given.push(entry) }
+  given
+}
+
+fn ExactSet.walked(self, value: u64? = none) -> List<Entry> {
+  var walk = @walk(value)
+  walk.finish(self)
+}
+
+test "a walk gives each entry once, and then stays ended" {
+  var set = numbered(40, 4, 1000), walk = set.walk()
+  expect walk.finish(set).sorted_by(entry => entry.key)
+    == keys_below(1000).map(key => Entry { key, value: key % 16 })
+  for key in 1000..2000 { set.insert(u64(key)) }
+  expect walk.step(set) is none and walk.step(set) is none
+}
+
+test "a walk for a value gives just the keys that have it" {
+  set = numbered(40, 4, 1000)
+  expect sorted_keys(set.walked(7)) == keys_below(63).map(n => 16 * n + 7)
+  expect set.walked(16).is_empty()
+}
+
+test "a walk gives no keys, every key, or the smallest and largest" {
+  expect ExactSet(40, 4).walked().is_empty()
+  key_bits = each(1, 5, 6, 7, 8)
+  expect sorted_keys(numbered(key_bits, 0, 1 << key_bits).walked()) == keys_below(1 << key_bits)
+
+  var set = ExactSet(64)
+  set.insert(0)
+  set.insert(u64.max_value())
+  expect sorted_keys(set.walked()) == [0, u64.max_value()]
+}
+
+test "a walk gives the keys at both ends of each span of hashes" {
+  var set = ExactSet(64, 0, each(500, 1400, 2000, 3300))
+  set.reserve(set.max_keys())
+  for span in 0..16 {
+    set.insert(scramble.unscramble(u64(span) << 60, 64))
+    set.insert(scramble.unscramble((u64(span) << 60) -% 1, 64))
+  }
+
+  expect set.size() == 32 and sorted_keys(set.walked()) == set.keys().list().sorted()
+}
+
+test "two walks keep their places while the table grows a thousandfold" {
+  var set = ExactSet(32, 1)
+  for key in 0..50 { set.insert(u64(key)) }
+  var zeros = set.walk(0), given_zeros = List<Entry>()
+  var all = set.walk(), given = List<Entry>()
+  while zeros.step(set) is some(entry) {
+    given_zeros.push(entry)
+    for n in 0..1000 { set.insert(1000 * (entry.key + 1) + u64(n), 1) }
+    if all.step(set) is some(other) { given.push(other) }
+  }
+
+  expect sorted_keys(given_zeros) == keys_below(50) and set.size() == 50_050
+  keys = sorted_keys(given + all.finish(set))
+  expect keys[..50] == keys_below(50) and Set.of(keys).size == keys.size
+}
+
+test "a walk doesn't give a key that has been removed" {
+  var set = ExactSet(40, 1), pairs = List<u64>()
+  for key in 0..1000 { set.insert(u64(key)) }
+  var walk = set.walk()
+  while walk.step(set) is some(entry) {
+    pairs.push(entry.key / 2)
+    set.remove(entry.key)
+    set.remove(entry.key ^ 1)
+  }
+
+  expect pairs.sorted() == keys_below(500) and set.size() == 0
+}
+
+test "a walk goes by the value that a key has at that step" {
+  var set = ExactSet(40, 1), counts = [0; 2]
+  for key in 0..1000 { set.insert(u64(key)) }
+  is_for_zero = each(false, true)
+  var walk = if is_for_zero { set.walk(0) } else { set.walk() }
+  while walk.step(set) is some(entry) {
+    counts[Int(entry.value)] += 1
+    set.put(entry.key ^ 1, 1)
+  }
+
+  expect counts == [500, if is_for_zero { 0 } else { 500 }]
+}
+
+test "a walk of a full set gives a key once, though it's removed and inserted again" {
+  var set = numbered(40, 4, 576, 3000), walk = set.walk(), given = List<Entry>()
+  while walk.step(set) is some(entry) {
+    given.push(entry)
+    expect set.insert(1 << 39) fails :full
+    set.remove(entry.key)
+    set.insert(entry.key, entry.value)
+  }
+
+  expect sorted_keys(given) == keys_below(576) and set.bytes() == 2960
+}
+
+test "a copy of a walk goes on from the same place, in a copy of the set or in any other" {
+  set = numbered(40, 4, 1000)
+  var walk = set.walk()
+  first = List.filled_by(100, _ => walk.step(set) else panic("it ended early"))
+  var second = copy walk, stray = copy walk
+  rest = walk.finish(set)
+  expect rest.size == 900 and second.finish(set.clone()) == rest
+  expect sorted_keys(first + rest) == keys_below(1000) and set.walked() == first + rest
+
+  var unrelated = ExactSet(8)
+  unrelated.insert(3)
+  expect stray.finish(unrelated) is [] | [Entry { key: 3, value: 0 }]
+}
+
+// Otherwise, a caller's changes would pile keys up in one part of a table.
+test "the first keys of a walk are spread over all the hashes" {
+  var set = ExactSet(32, 0, 23_000)
+  for key in 0..set.max_keys() { set.insert(u64(key)) }
+  var counts = [0; 4]
+  for entry in set.walked()[..set.size() / 4] {
+    counts[Int(scramble.scramble(entry.key, 32) >> 30)] += 1
+  }
+
+  expect counts.all(count => count > set.size() / 20)
+}
+
 // Setting aside the whole of such a limit too soon once ended the program for lack of memory.
 test should_set_aside_all {
   600_000_000, 64_000_000_000    => false

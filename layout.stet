@@ -143,7 +143,11 @@ inline fn Layout.hash_of(self, key: u64) -> u64 { scramble(key, @key_bits) <<% (
 pub inline fn Layout.key_at(self, address: Address) -> u64 {
   proved require @can_join(address)
 
-  unscramble(@join(address) >> (64 - @key_bits), @key_bits)
+  @key_of(@join(address))
+}
+
+pub inline fn Layout.key_of(self, hash: u64) -> u64 {
+  unscramble(hash >> (64 - @key_bits), @key_bits)
 }
 
 // Takes a hash in the top bits of a word as a fraction, and multiplies it by the number of slots.

@@ -13,6 +13,7 @@
 // can only be the first of its run, and that has its start bit set.
 
 part growth
+part walking
 part proofs/cells
 part proofs/search
 part proofs/insertion
