@@ -422,6 +422,87 @@ test "a copy and its original each agree with a Map of their own" (
   }
 }
 
+// A walk, with what the rules say of it. It owes the keys that have matched since it started.
+type Walker { walk: Walk, wanted: u64?, owed: Set<u64>, given: Set<u64>, has_ended: Bool = false }
+
+fn Walker.new(pair: Pair, wanted: u64?) -> Walker {
+  var walker = Walker { walk: pair.set.walk(wanted), wanted, owed: Set(), given: Set() }
+  for key, value in pair.model {
+    if walker.matches(value) { walker.owed.add(key) }
+  }
+
+  walker
+}
+
+fn Walker.matches(self, value: u64?) -> Bool {
+  value is not none and (@wanted is none or @wanted == value)
+}
+
+fn Walker.notice_change(edit self, pair: Pair, key: u64) {
+  if not @matches(pair.model.get(key)) { @owed.swap_remove(key) }
+}
+
+fn Walker.step(edit self, pair: Pair) {
+  if @walk.step(pair.set) is some(entry) {
+    expect pair.model.get(entry.key) == entry.value and @matches(entry.value)
+    expect not @has_ended and not @given.has(entry.key)
+    @given.add(entry.key)
+  } else {
+    expect @given.has_all(@owed)
+    @has_ended = true
+  }
+}
+
+// Starts and steps several walks at once, among random calls.
+fn exercise_walks(take start: Pair, crowds: [Crowd], seed: u64) {
+  var pair = start, walkers = List<Walker>(), rng = random.new(seed)
+  Layout { key_bits, value_bits, .. } = pair.set.largest
+  keys = List.filled_by(2 * pair.max_keys, i => crowds[i % crowds.size].key(key_bits, edit rng))
+  for _ in 0..6 {
+    walkers.push(Walker(pair, if rng.below(2) == 0 { none } else { u64(rng.below(3)) }))
+    for _ in 0..pair.max_keys / 2 {
+      key = keys[rng.below(keys.size)]
+      pair.call(Call.all[rng.below(Call.all.size)], key, u64(rng.below(3)) & mask(value_bits))
+      for edit walker in walkers { walker.notice_change(pair, key) }
+      if rng.below(2) == 0 { walkers[rng.below(walkers.size)].step(pair) }
+    }
+  }
+
+  for edit walker in walkers {
+    while not walker.has_ended { walker.step(pair) }
+  }
+}
+
+test "walks keep their rules while the set changes" (
+  key_bits: KeyBits,
+  value_bits: ValueBits,
+  spare: SpareBytes,
+  crowds: [Crowd; 2],
+  seed: u64,
+) {
+  exercise_walks(Pair(key_bits, value_bits, 8 * (key_bits + value_bits + 1) + spare), crowds, seed)
+}
+
+test "walks keep their rules on each kind of crowded keys" {
+  (key_bits, value_bits, max_bytes) = each((9, 0, 100), (13, 3, 600), (64, 9, 2600))
+  exercise_walks(Pair(key_bits, value_bits, max_bytes), [each(Crowd.all)], 1)
+}
+
+test "a walk on an unrelated set ends, and gives only what that set has" (
+  first_bits: KeyBits,
+  second_bits: KeyBits,
+  steps: u8,
+  crowd: Crowd,
+  seed: u64,
+) {
+  var first = ExactSet(first_bits), second = ExactSet(second_bits, 2), rng = random.new(seed)
+  for _ in 0..rng.below(500) { first.insert(crowd.key(first_bits, edit rng)) }
+  for n in 0..rng.below(500) { second.insert(crowd.key(second_bits, edit rng), u64(n % 4)) }
+  var walk = first.walk()
+  for _ in 0..steps { _ = walk.step(first) }
+  for entry in walk.finish(second) { expect second.get(entry.key) == entry.value }
+}
+
 test "it agrees with a Map on each kind of crowded keys" {
   (key_bits, value_bits, max_bytes) = each((9, 0, 100), (13, 3, 600), (64, 9, 2600))
   exercise(key_bits, value_bits, max_bytes, [each(Crowd.all)], 1)
