@@ -385,6 +385,14 @@ pub fn ExactSet.remove(edit self, key: u64) -> ignorable u64? {
   @table.remove(proof_only(key), @address_of(key))
 }
 
+// Removes every key that has this value, and returns how many went.
+pub fn ExactSet.remove_by_value(edit self, value: u64) -> ignorable Int {
+  first_size = @size()
+  var walk = @walk(value)
+  while walk.step(self) is some(entry) { @remove(entry.key) }
+  first_size - @size()
+}
+
 pub type Entry = slots.Entry
 pub type Entries = slots.Entries
 

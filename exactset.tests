@@ -296,6 +296,22 @@ test "the first keys of a walk are spread over all the hashes" {
   expect counts.all(count => count > set.size() / 20)
 }
 
+test "removing by value takes just those keys, and frees their room" {
+  var set = numbered(40, 4, 576, 3000), walk = set.walk()
+  expect set.remove_by_value(5) == 36 and set.size() == 540 and set.bytes() == 2960
+  expect not set.has(21) and set.get(22) == 6
+  expect set.remove_by_value(5) == 0 and set.remove_by_value(16) == 0
+  expect sorted_keys(walk.finish(set)) == keys_below(576).filter(key => key % 16 != 5)
+  for key in 1000..1036 { expect set.insert(u64(key)) }
+  expect set.insert(1036) fails :full
+}
+
+test "removing by 0 empties a set that has no values" {
+  var set = numbered(each(10, 40), 0, 1000)
+  expect set.remove_by_value(1) == 0 and set.remove_by_value(0) == 1000
+  expect set.size() == 0 and set.keys().count() == 0
+}
+
 // Setting aside the whole of such a limit too soon once ended the program for lack of memory.
 test should_set_aside_all {
   600_000_000, 64_000_000_000    => false
@@ -337,6 +353,14 @@ fn Pair.call(edit self, call: Call, key: u64, value: u64) {
   expect @set.get(key) == @model.get(key) and @set.has(key) == @model.has(key)
   expect @set.size() == @model.size and @set.bytes() <= @max_bytes
   if @set.bytes() != bytes_before { @compare_all() }
+}
+
+fn Pair.remove_by_value(edit self, value: u64) {
+  bytes_before = @set.bytes()
+  expect @set.remove_by_value(value) == @model.count((_, other) => other == value)
+  @model.retain((_, other) => other != value)
+  expect @set.size() == @model.size and @set.bytes() == bytes_before
+  @compare_all()
 }
 
 fn Pair.compare_all(self) {
@@ -422,6 +446,18 @@ test "a copy and its original each agree with a Map of their own" (
   }
 }
 
+test "removing by each value in turn empties a full set of crowded keys" {
+  (key_bits, max_bytes) = each((7, 100), (13, 600), (64, 2600))
+  crowd = each(Crowd.all)
+  var pair = Pair(key_bits, 2, max_bytes), rng = random.new(1)
+  for _ in 0..2 * pair.max_keys {
+    pair.call(:insert, crowd.key(key_bits, edit rng), u64(rng.below(4)))
+  }
+
+  for value in 0..4 { pair.remove_by_value(u64(value)) }
+  expect pair.set.size() == 0
+}
+
 // A walk, with what the rules say of it. It owes the keys that have matched since it started.
 type Walker { walk: Walk, wanted: u64?, owed: Set<u64>, given: Set<u64>, has_ended: Bool = false }
 
@@ -465,6 +501,13 @@ fn exercise_walks(take start: Pair, crowds: [Crowd], seed: u64) {
       pair.call(Call.all[rng.below(Call.all.size)], key, u64(rng.below(3)) & mask(value_bits))
       for edit walker in walkers { walker.notice_change(pair, key) }
       if rng.below(2) == 0 { walkers[rng.below(walkers.size)].step(pair) }
+    }
+
+    if rng.below(3) == 0 {
+      pair.remove_by_value(u64(rng.below(3)))
+      for edit walker in walkers {
+        for key in keys { walker.notice_change(pair, key) }
+      }
     }
   }
 
