@@ -7,13 +7,6 @@ import exactset { ExactSet, Refusal }
 // Which way the gap goes.
 type Move = up | down | left | right
 
-table opposite(move: Move) -> Move {
-  :up    => :down
-  :down  => :up
-  :left  => :right
-  :right => :left
-}
-
 // A position is a key with four bits for each cell, and 0 stands for the gap.
 data Puzzle { rows: Int, columns: Int } where is_board(rows, columns)
 
@@ -47,26 +40,35 @@ fn Puzzle.after(self, position: u64, move: Move) -> u64? {
   position - (moved << (4 * cell)) + (moved << (4 * gap))
 }
 
-// Returns the positions that are one move beyond `layer`. Each is also added to `seen`, with the
-// move that leads back as its value.
-fn Puzzle.expand(self, layer: ExactSet, edit seen: ExactSet, max_bytes: Size) -> ExactSet {
-  var next = ExactSet(key_bits: 4 * @cells(), max_bytes: max_bytes)
-  for position in layer.keys() {
+// A position's depth is the fewest moves that reach it, and its value is the last two bits of that.
+// A move changes the depth by one at most, so that's enough to tell which neighbors are nearer.
+fn mark(depth: Int) -> u64 { u64(depth % 4) }
+
+// Adds the positions that are one move beyond `depth`, and returns one of them, if there are any.
+fn Puzzle.expand(self, edit seen: ExactSet, depth: Int) -> u64? {
+  // The walk also gives nearer positions that have the same mark, but their neighbors aren't new.
+  var walk = seen.walk(mark(depth)), newest: u64? = none
+  while walk.step(seen) is some(entry) {
     for move in Move.all {
-      neighbor = @after(position, move) else continue
-      if seen.insert(neighbor, u64(Int(opposite(move)))) { next.insert(neighbor) }
+      neighbor = @after(entry.key, move) else continue
+      if seen.insert(neighbor, mark(depth + 1)) { newest = neighbor }
     }
   }
 
-  next
+  newest
 }
 
-fn Puzzle.solution(self, start: u64, seen: ExactSet) -> List<Move> {
+fn Puzzle.solution(self, start: u64, depth: Int, seen: ExactSet) -> List<Move> {
   var moves = List<Move>(), position = start
-  while position != @solved() {
-    move = Move.all[Int(seen.get(position) else panic("the way back was seen first"))]
-    moves.push(move)
-    position = @after(position, move) else panic("a move can be undone")
+  for nearer in reverse 0..depth {
+    for move in Move.all {
+      neighbor = @after(position, move) else continue
+      if seen.get(neighbor) == mark(nearer) {
+        moves.push(move)
+        position = neighbor
+        break
+      }
+    }
   }
 
   moves
@@ -80,27 +82,26 @@ fn Puzzle.print(self, position: u64) {
 }
 
 fn Puzzle.explore(self, max_bytes: Size) {
-  // Half of the memory is for all the positions, and a quarter is for each of the last two layers.
-  var seen = ExactSet(key_bits: 4 * @cells(), value_bits: 2, max_bytes: max_bytes / 2)
-  var layer = ExactSet(key_bits: 4 * @cells(), max_bytes: max_bytes / 4)
-  seen.insert(@solved())
-  layer.insert(@solved())
+  var seen = ExactSet(key_bits: 4 * @cells(), value_bits: 2, max_bytes: max_bytes)
+  seen.insert(@solved(), mark(0))
+
+  // These describe the greatest depth whose positions have all been seen.
+  var depth = 0, count = 1, hardest = @solved()
   loop {
-    next = @expand(layer, edit seen, max_bytes / 4) catch Refusal.full {
+    nearer_count = seen.size()
+    newest = @expand(edit seen, depth) catch Refusal.full {
       Console.print("Memory is full, so there may be harder positions.")
       break
     }
 
-    if next.size() == 0 { break }
-    layer = next
+    hardest = newest else break
+    count = seen.size() - nearer_count
+    depth += 1
   }
 
   Console.print("Saw {seen.size().with_commas()} positions, in {seen.bytes().with_commas()} bytes.")
-  hardest = layer.keys().first() else panic("the last layer isn't empty")
-  moves = @solution(hardest, seen)
-  Console.print(
-    "{layer.size().with_commas()} of them took {moves.size} moves to reach. Here is one:"
-  )
+  moves = @solution(hardest, depth, seen)
+  Console.print("{count.with_commas()} of them took {depth} moves to reach. Here is one:")
   @print(hardest)
   Console.print("To solve it, move the gap {moves.map(move => move.name).join(" ")}.")
 }
