@@ -439,9 +439,62 @@ pub Keys is Iterator {
 // A place in a walk through a set. It doesn't borrow the set, so the set may change between steps.
 pub type Walk { cursor: slots.Cursor }
 
+// The value that a walk is for, if any.
+pub spec fn Walk.value(self) -> u64? { @cursor.wanted }
+
+pub spec fn Walk.has_ended(self) -> Bool { @cursor.has_ended() }
+
+// Says that a key is behind a walk, whether or not the set has it. Only the set's key width
+// matters.
+pub spec fn Walk.has_passed(self, set: ExactSet, key: u64) -> Bool {
+  @cursor.has_passed(key, set.key_bits())
+}
+
+pub spec fn ExactSet.key_bits(self) -> KeyBits { @largest.key_bits }
+
+// Says that the set has a key, and that it has `value` if that's given.
+pub spec fn ExactSet.matches(self, key: u64, value: u64?) -> Bool {
+  @value_of(key) is some(actual) and (value is none or value == actual)
+}
+
 // Starts a walk through all the keys, or through just those that have `value`.
-pub fn ExactSet.walk(self, value: u64? = none) -> Walk { Walk { cursor: @table.cursor(value) } }
+pub fn ExactSet.walk(self, value: u64? = none) -> Walk {
+  claim result.value() == value and not result.has_ended()
+  claim every key: u64 { not result.has_passed(self, key) }
+  claim never panics
+  claim terminates
+  claim never allocates
+
+  Walk { cursor: @table.cursor(value) }
+}
 
 // Returns the next key and its value, or none if the walk has ended. A key that stays in the set is
 // given exactly once. One that's added or removed meanwhile is given at most once.
-pub fn Walk.step(edit self, set: ExactSet) -> Entry? { @cursor.step(set.table) }
+pub fn Walk.step(edit self, set: ExactSet) -> Entry? {
+  claim if result is some(entry) {
+    set.value_of(entry.key) == entry.value and set.matches(entry.key, @value())
+  }
+
+  // It passes the key that it gives, and no other that it could have given. It never goes back.
+  claim if result is some(entry) {
+    not (old self).has_passed(set, entry.key) and @has_passed(set, entry.key)
+  } else {
+    every key: u64 { @has_passed(set, key) }
+  }
+
+  claim every key: u64 {
+    if (old self).has_passed(set, key) {
+      @has_passed(set, key)
+    } else if set.matches(key, @value()) {
+      @has_passed(set, key) == (result?.key == key)
+    }
+  }
+
+  claim @has_ended() == (result is none) and @value() == (old self).value()
+  claim if (old self).has_ended() { result is none }
+  claim never panics
+  claim terminates
+  claim never allocates
+
+  @cursor.step(set.table)
+}

@@ -140,6 +140,12 @@ pub inline fn Layout.address_of(self, key: u64) -> Address { @split(@hash_of(key
 // A hash is a scrambled key in the top bits of a word.
 inline fn Layout.hash_of(self, key: u64) -> u64 { scramble(key, @key_bits) <<% (64 - @key_bits) }
 
+// This is `hash_of`, which is the same in every layout of a set.
+pub spec fn key_hash(key: u64, key_bits: KeyBits) -> u64 {
+  opaque
+  scramble(key, key_bits) <<% (64 - key_bits)
+}
+
 pub inline fn Layout.key_at(self, address: Address) -> u64 {
   proved require @can_join(address)
 

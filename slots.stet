@@ -20,6 +20,7 @@ part proofs/insertion
 part proofs/removal
 part proofs/packing
 part proofs/listing
+part proofs/spans
 
 import ./bit_array {
   bit, can_read, clear, clear_field, field, field_fits, is_set, lowest_bit, mask, move, move_words,
@@ -27,7 +28,8 @@ import ./bit_array {
   read_field, same_field, same_outside, set, write_field,
 }
 import ./layout {
-  Address, address_grows, key_comes_back, larger_is_narrower, Layout, same_address_same_key,
+  Address, address_grows, address_has_hash, hashes_keep_order, homes_keep_order, key_comes_back,
+  key_hash, larger_is_narrower, Layout, same_address_same_key,
 }
 import ./model {
   Cell, has_addresses, has_distinct_keys, homes_grow, inserted_cell, insertion_keeps_model,
@@ -36,6 +38,7 @@ import ./model {
   removal_moves_nothing, removed_cell, same_run, shifted_cell, slot_facts, source_of, spread_begins,
   spread_ends, spread_goes_on, value_among, value_is_items,
 }
+import ./scramble { KeyBits }
 
 // In a full table, a search usually passes about this many cache lines of entries.
 const prefetched_lines = 6

@@ -10,56 +10,147 @@
 
 part of slots
 
+// How many of a hash's top bits say which span it's in.
+type SpanBits = Int where 1 <= it <= 52
+
 pub type Cursor {
   // The value that an entry needs in order to be given, if any.
   pub readonly wanted: u64?,
-  // How many of a hash's top bits say which span it's in.
-  span_bits: Int where 1 <= it <= 52,
+  span_bits: SpanBits,
   // How many spans are behind it, and how many hashes of the next one.
   turn: Size = 0,
   passed: u64 = 0,
 }
 
+pub spec fn Cursor.has_passed(self, key: u64, key_bits: KeyBits) -> Bool {
+  hash = key_hash(key, key_bits)
+  turn = span_turn(hash, @span_bits)
+  turn < @turn or (turn == @turn and span_offset(hash, @span_bits) < @passed)
+}
+
+pub spec fn Cursor.has_ended(self) -> Bool { @turn >= 1 << @span_bits }
+
+// Says that a key is there, and has the value that's wanted if there is one.
+pub spec fn is_wanted(value: u64?, wanted: u64?) -> Bool {
+  value is not none and (wanted is none or value == wanted)
+}
+
+// Says that a key is wanted, and that a cursor has yet to pass it.
+pub spec fn Cursor.can_give(self, table: Table, key: u64) -> Bool {
+  is_wanted(table.value_of(key), @wanted) and not @has_passed(key, table.layout.key_bits)
+}
+
 pub fn Table.cursor(self, wanted: u64?) -> Cursor {
-  Cursor { wanted, span_bits: max(u64(@layout.blocks - 1).bit_width(), 1) }
+  claim result.wanted == wanted and not result.has_ended()
+  claim every key: u64 { not result.has_passed(key, @layout.key_bits) }
+  claim never panics
+
+  span_bits = max(u64(@layout.blocks - 1).bit_width(), 1)
+  prove every hash: u64 { span_turn(hash, span_bits) >= 0 } by { hash_has_turn(span_bits, hash) }
+  Cursor { wanted, span_bits }
 }
 
 // Moves past the next entry that's wanted, and returns it.
 pub fn Cursor.step(edit self, table: Table) -> Entry? {
+  spec key_bits = table.layout.key_bits
   proved require table.is_valid()
+  claim if result is some(entry) {
+    table.value_of(entry.key) == entry.value
+      and (old self).can_give(table, entry.key)
+      and @has_passed(entry.key, key_bits)
+  } else {
+    every key: u64 { @has_passed(key, key_bits) }
+  }
 
+  claim every key: u64 {
+    if (old self).can_give(table, key) and result?.key != key { @can_give(table, key) }
+  }
+
+  claim every key: u64 {
+    if (old self).has_passed(key, key_bits) { @has_passed(key, key_bits) }
+  }
+
+  claim @has_ended() == (result is none) and @wanted == old @wanted
+  claim if (old self).has_ended() { result is none }
+  claim never panics
+
+  spec before = self
   last_offset = mask(64 - @span_bits)
   while @turn < 1 << @span_bits {
+    invariant @turn > before.turn or self == before
+    invariant every key: u64 {
+      if before.can_give(table, key) { @can_give(table, key) }
+    }
+
+    decreases (1 << @span_bits) - @turn
+
     first = u64(reversed(@turn, @span_bits)) <<% (64 - @span_bits)
+    proof turn_has_span(@turn, @span_bits, first)
     if @passed <= last_offset
         and table.first_between(first + @passed, first + last_offset, @wanted) is some(found) {
       @passed = found.hash - first + 1
-      return Entry { key: table.layout.key_of(found.hash), value: found.value }
+      return found.entry
     }
 
     @turn += 1
     @passed = 0
   }
 
+  prove every hash: u64 { span_turn(hash, @span_bits) < @turn } by {
+    hash_has_turn(@span_bits, hash)
+  }
+
   none
 }
 
-data Found { hash: u64, value: u64 }
+data Found { entry: Entry, hash: u64 }
+
+spec fn Table.offers(self, key: u64, low: u64, high: u64, wanted: u64?) -> Bool {
+  is_wanted(@value_of(key), wanted) and low <= key_hash(key, @layout.key_bits) <= high
+}
 
 // Returns the wanted entry that has the lowest hash from `low` to `high`.
 inline fn Table.first_between(self, low: u64, high: u64, wanted: u64?) -> Found? {
-  proved require @is_valid()
+  proved require @is_valid() and low <= high
+  claim if result is some(Found { entry, hash }) {
+    @offers(entry.key, low, high, wanted)
+      and @value_of(entry.key) == entry.value
+      and key_hash(entry.key, @layout.key_bits) == hash
+  }
 
+  claim every key: u64 {
+    if @offers(key, low, high, wanted) {
+      result is some(found)
+        and (key == found.entry.key or key_hash(key, @layout.key_bits) > found.hash)
+    }
+  }
+
+  claim never panics
+
+  proof homes_keep_order(@layout, low, high)
   first_home = @layout.split(low).home
   var slot = @run_of(first_home).slot
+  proof scan_begins(self, slot, low, high, wanted)
   for home in first_home..@layout.split(high).home + 1 {
+    invariant @is_before_run(slot, home) and @offers_none_of(@model.rank(slot), low, high, wanted)
+
+    spec last_slot = slot
+    proof scan_passes_home(self, slot, home)
     if not @is_home(home) { continue }
     slot = next_set(@words, @starts() + slot) - @starts()
+    proof scan_finds_run(self, last_slot, slot, home)
     loop {
+      invariant @is_in_run_at(slot, home) and @offers_none_of(@model.rank(slot), low, high, wanted)
+      decreases @layout.slots() - slot
+
+      proof scan_reads_slot(self, slot, home)
       value = @value(slot)
       if wanted is none or wanted == value {
         hash = @layout.join(Address { home, remainder: @remainder(slot) })
-        if low <= hash <= high { return Found { hash, value } }
+        if low <= hash <= high {
+          proof scan_finds_first(self, @model.rank(slot), low, high, wanted)
+          return Found { entry: Entry { key: @layout.key_of(hash), value }, hash }
+        }
       }
 
       slot += 1
@@ -67,5 +158,6 @@ inline fn Table.first_between(self, low: u64, high: u64, wanted: u64?) -> Found?
     }
   }
 
+  proof scan_ends(self, slot, low, high, wanted)
   none
 }

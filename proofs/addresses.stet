@@ -31,6 +31,46 @@ pub proof fn same_address_same_key(
   key_comes_back(layout, b)
 }
 
+pub proof fn address_has_hash(layout: Layout, key: u64, address: Address) {
+  require layout.is_address_of(key, address)
+
+  spec hash = key_hash(key, layout.key_bits)
+  claim layout.can_join(address) and layout.join(address) == hash
+  claim layout.split(hash) == address and layout.key_of(hash) == key
+
+  prove hash == layout.hash_of(key)
+  hash_has_key(layout, key)
+  join_undoes_split(layout, hash)
+}
+
+// This holds of any two words, even if they aren't hashes of this width.
+pub proof fn homes_keep_order(layout: Layout, a: u64, b: u64) {
+  claim 0 <= layout.split(a).home < layout.slots() and 0 <= layout.split(b).home < layout.slots()
+  claim if a <= b { layout.split(a).home <= layout.split(b).home }
+
+  split_is_spot(layout, a)
+  split_is_spot(layout, b)
+  if a <= b { mul_monotonic(a, b, layout.slots()) }
+}
+
+pub proof fn hashes_keep_order(
+  layout: Layout,
+  a: u64,
+  a_address: Address,
+  b: u64,
+  b_address: Address,
+) {
+  require layout.is_address_of(a, a_address), layout.is_address_of(b, b_address)
+  require a_address.is_before(b_address)
+  claim key_hash(a, layout.key_bits) < key_hash(b, layout.key_bits)
+
+  hash_has_key(layout, a)
+  hash_has_key(layout, b)
+  if layout.hash_of(b) < layout.hash_of(a) {
+    split_keeps_order(layout, layout.hash_of(b), layout.hash_of(a))
+  }
+}
+
 pub spec fn Layout.can_grow_to(self, larger: Layout) -> Bool {
   larger.key_bits == @key_bits and larger.value_bits == @value_bits and larger.blocks > @blocks
 }
