@@ -387,9 +387,38 @@ pub fn ExactSet.remove(edit self, key: u64) -> ignorable u64? {
 
 // Removes every key that has this value, and returns how many went.
 pub fn ExactSet.remove_by_value(edit self, value: u64) -> ignorable Int {
+  claim every key: u64 {
+    @value_of(key)
+      == if (old self).value_of(key) == value { none } else { (old self).value_of(key) }
+  }
+
+  claim result == old @size() - @size() and @room() == old @room() and @bytes() == old @bytes()
+  claim never panics
+  claim terminates
+  claim never allocates
+
+  spec before = self
   first_size = @size()
   var walk = @walk(value)
-  while walk.step(self) is some(entry) { @remove(entry.key) }
+  while walk.step(self) is some(entry) {
+    invariant walk.value() == value
+      and @largest == before.largest
+      and @max_bytes == before.max_bytes
+    invariant @room() == before.room() and @bytes() == before.bytes()
+    invariant every key: u64 {
+      @value_of(key)
+        == if before.value_of(key) == value and walk.has_passed(self, key) {
+          none
+        } else {
+          before.value_of(key)
+        }
+    }
+
+    decreases @size()
+
+    @remove(entry.key)
+  }
+
   first_size - @size()
 }
 

@@ -45,6 +45,48 @@ pub fn all_keys(set: ExactSet) -> List<u64> {
   listed
 }
 
+// Starts a walk on one set, and makes a step on each of `later` in turn, until the walk ends. Those
+// can be any sets of that key width, so they stand for whatever is done to a set between steps.
+pub fn walk_through(start: ExactSet, later: [ExactSet], value: u64?) -> List<Entry> {
+  proved require every set in later { set.key_bits() == start.key_bits() }
+
+  // Each step gives a key and a value that the set has at that moment.
+  claim result.size <= later.size and every i in 0..result.size {
+    later[i].value_of(result[i].key) == result[i].value
+      and (value is none or value == result[i].value)
+  }
+
+  // No key is given twice.
+  claim every j in 0..result.size {
+    every i in 0..j { result[i].key != result[j].key }
+  }
+
+  // If the walk ended, it gave each key that was there, with the right value, at every step.
+  claim if result.size < later.size {
+    every key: u64 {
+      if every i in 0..=result.size { later[i].matches(key, value) } {
+        result.any(entry => entry.key == key)
+      }
+    }
+  }
+
+  var walk = start.walk(value), given = List<Entry>()
+  for steps, set in later {
+    invariant given.size == steps and walk.value() == value
+    invariant every entry in given { walk.has_passed(start, entry.key) }
+    invariant every key: u64 {
+      if walk.has_passed(start, key) and every i in 0..steps { later[i].matches(key, value) } {
+        given.any(entry => entry.key == key)
+      }
+    }
+
+    entry = walk.step(set) else break
+    given.push(entry)
+  }
+
+  given
+}
+
 // Once `reserve` has succeeded, that many keys go in without a refusal, and without more memory.
 pub fn fits_after_reserve(edit set: ExactSet, keys: [u64]) -> Bool {
   proved require every key in keys { set.refusal_of(key, 0) != :key_too_wide }
