@@ -42,7 +42,10 @@ fn main() {
 | `put(key, value)` | Adds a key, or replaces its value. |
 | `has(key)`, `get(key)` | Says whether the key is there, or returns its value or none. |
 | `remove(key)` | Removes a key, and returns its value or none. |
+| `remove_by_value(value)` | Removes every key that has the value, and returns how many went. |
 | `keys()`, `entries()` | Goes through the keys, or the keys and values, in no particular order. |
+| `walk()`, `walk(value)` | Starts a `Walk` through all the keys, or those that have the value. The set may change during it. |
+| `walk.step(set)` | Returns the walk's next key and value, or none once it has ended. |
 | `size()`, `max_keys()`, `bytes()` | The keys that it has, the most that its limit allows, and the memory that its table takes now. |
 | `reserve(count)` | Grows the table now, to hold `count` keys. |
 | `clone()` | Makes a copy, with the same widths, limit, keys, values, `bytes()` and listing order. |
@@ -70,15 +73,58 @@ copies the table and then frees the first. That takes twice the memory for a mom
 then pass its limit by 2 MB as it grows. So make such a set in a method of the shared value, and
 leave it there.
 
-Every listing starts from the same place, so emptying a set by removing `keys().first()` again and
-again takes quadratic time. For a queue of work, list one set while you fill the next, as the demo does.
+The scramble isn't secret. Someone who chooses keys to collide can make a set slow, and its walks and
+`remove_by_value` too, though its answers stay right and it holds just as many.
 
-The scramble isn't secret. Someone who chooses keys to collide can make a set slow, though its
-answers stay right and it holds just as many.
+## Changing a set as you go through it
+
+A set can't be changed while it's listed, and removing `keys().first()` again and again takes
+quadratic time. Use a walk instead. Between its steps you may make any call on the set, so one set is
+all that a search needs:
+
+```stet
+import puzzles/exactset { ExactSet }
+
+const goal: u64 = 100_000
+
+// Finds the fewest moves from 1 to the goal, where a move adds one or doubles. A key's value is the
+// number of moves that it takes.
+fn main() {
+  var seen = ExactSet(key_bits: 17, value_bits: 5, max_bytes: 1_000_000)
+  var moves: u64 = 0
+  seen.insert(1, moves)
+  while not seen.has(goal) {
+    var walk = seen.walk(moves)
+    moves += 1
+    while walk.step(seen) is some(entry) {
+      for next in [entry.key + 1, 2 * entry.key] {
+        if next <= goal { seen.insert(next, moves) }
+      }
+    }
+  }
+
+  Console.print("{goal} takes {moves} moves")
+}
+```
+
+- A step gives a key that the set has at that moment, with its value at that moment.
+- A key that stays in the set is given exactly once. One that's added or removed meanwhile may be
+  given or not, but never twice. A walk that has ended stays ended.
+- A walk for a value gives only keys that have it when they're given, and misses none that has it
+  throughout. A value that's too wide matches nothing, here and in `remove_by_value`.
+- The same calls always give the same order, which needn't be the listing's.
+- A walk is a plain value of a few words, and you can have several at once. A copy of one goes on from
+  the same place, in the set or in its `clone()`. On an unrelated set, a walk may miss keys.
+
+A whole walk takes time in proportion to the table's size, however few keys match, and so does
+`remove_by_value`. Neither takes any more memory. A walk's order is spread over the table that it
+started on, which keeps your own calls fast. If that table then grows many times over, they may slow
+down, so `reserve` first if you expect it to.
 
 ## The demo
 
-demo/main.stet explores a sliding puzzle until it has seen every position or its memory is full.
+demo/main.stet explores a sliding puzzle until it has seen every position or its memory is full. It
+keeps them all in one set, with the last two bits of each one's number of moves as its value.
 
     stet build demo/main.stet -o tmp/demo
     tmp/demo            # all 181,440 positions of the 8-puzzle, and one that takes 31 moves
@@ -98,6 +144,9 @@ they're slowest.
 | 100 MB | 290 | 300 | 150 | 200 | 250 | 35 |
 | 700 MB | 280 | 330 | 160 | 220 | 300 | 35 |
 
+A step of a walk looks its place up again, so it's slower than a listing's: about 170 ns in a full
+table of 4 to 30 MB. A key that has some other value costs it about 35.
+
 ## What's proved, and what's tested
 
 These are proved of the real code, down to its bits, for every width, limit and series of calls:
@@ -109,6 +158,12 @@ These are proved of the real code, down to its bits, for every width, limit and 
 - **A copy starts as its original is,** bit for bit, with the same widths and limit. All the rules
   here then hold of it too. A small one is told to set aside only its table.
 - **A listing has each key once,** with its value, and nothing else. `size()` is the number of keys.
+- **A walk gives each key that stays exactly once, and no key twice,** whatever changes between its
+  steps. A walk for a value gives only keys that have it, and misses none that has it throughout. A
+  walk that has ended stays ended.
+- **A step gives only a key and a value that the set has then,** even if it's an unrelated set.
+- **`remove_by_value` takes exactly the keys that have the value,** and returns how many. Every other
+  key keeps its value, and the table keeps its size.
 - **`insert` and `put` refuse only what they must:** a key or a value that's too wide, or a new key
   when the set has `max_keys()`. The refusal says which, and changes nothing.
 - **`reserve` makes the room.** It fails only for more than `max_keys()`, and then changes nothing.
@@ -117,9 +172,10 @@ These are proved of the real code, down to its bits, for every width, limit and 
   told to set aside. No layout that fits would hold more keys. A slot has only its remainder, its
   value and two bits.
 - **No call panics or runs forever.** That's claimed of making a set, `clone`, `insert`, `put`,
-  `has`, `get`, `remove`, `reserve` and each step of a listing. `prefetch` doesn't panic either.
-- `has`, `get`, `remove` and a listing never allocate, and nor does the rearranging of a table that's
-  growing.
+  `has`, `get`, `remove`, `remove_by_value`, `reserve`, `walk` and each step of a listing or a walk.
+  `prefetch` doesn't panic either.
+- `has`, `get`, `remove`, `remove_by_value`, a listing and a walk never allocate, and nor does the
+  rearranging of a table that's growing.
 
 The compiler itself refuses an unasked copy, and keeps a change to one set out of another.
 test/copies.sh checks that such programs don't build.
@@ -137,11 +193,15 @@ Only tested:
   In a program that's already that large, a table with a limit under 4.2 MB shares the allocator's
   huge pages with other data, so the process can rise by about 4 MB more than that limit.
 - That `bytes()` reports the table's size, and that `max_keys()` is nine slots in ten.
-- That the scramble spreads keys evenly, and that a listing's order is spread over the table.
+- That the scramble spreads keys evenly, and that the orders of a listing and a walk are spread over
+  the table.
+- That walks and `remove_by_value` are fast. test/walks.sh times them on large sets.
+- The demo. Its counts and solutions are compared with a plain search's, and test/demo.sh checks its
+  answers and its memory at 25 MB.
 
-Tests also compare the set with a `Map` on random and deliberately crowded keys, and with a plain
-list on two million keys. test/importer.sh runs and proves the example above in a new program. No
-proved rule relies on a check at run time.
+Tests also compare the set with a `Map` on random and deliberately crowded keys, with several walks
+under way, and with a plain list on two million keys. test/importer.sh runs and proves the examples
+above in a new program. No proved rule relies on a check at run time.
 
 To read the claims, start with exactset.stet, and then proved.stet, which has those about several
 calls. Their proof ties each table to a sorted list of its keys (model.stet), which no build
