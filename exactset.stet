@@ -401,10 +401,6 @@ pub fn ExactSet.remove_by_value(edit self, value: u64) -> ignorable Int {
   first_size = @size()
   var walk = @walk(value)
   while walk.step(self) is some(entry) {
-    invariant walk.value() == value
-      and @largest == before.largest
-      and @max_bytes == before.max_bytes
-    invariant @room() == before.room() and @bytes() == before.bytes()
     invariant every key: u64 {
       @value_of(key)
         == if before.value_of(key) == value and walk.has_passed(self, key) {

@@ -46,7 +46,7 @@ pub fn Table.cursor(self, wanted: u64?) -> Cursor {
   claim never panics
 
   span_bits = max(u64(@layout.blocks - 1).bit_width(), 1)
-  prove every hash: u64 { span_turn(hash, span_bits) >= 0 } by { hash_has_turn(span_bits, hash) }
+  prove every hash: u64 { span_turn(hash, span_bits) >= 0 }
   Cursor { wanted, span_bits }
 }
 

@@ -47,10 +47,6 @@ pub proof fn address_has_hash(layout: Layout, key: u64, address: Address) {
 pub proof fn homes_keep_order(layout: Layout, a: u64, b: u64) {
   claim 0 <= layout.split(a).home < layout.slots() and 0 <= layout.split(b).home < layout.slots()
   claim if a <= b { layout.split(a).home <= layout.split(b).home }
-
-  split_is_spot(layout, a)
-  split_is_spot(layout, b)
-  if a <= b { mul_monotonic(a, b, layout.slots()) }
 }
 
 pub proof fn hashes_keep_order(
@@ -64,8 +60,6 @@ pub proof fn hashes_keep_order(
   require a_address.is_before(b_address)
   claim key_hash(a, layout.key_bits) < key_hash(b, layout.key_bits)
 
-  hash_has_key(layout, a)
-  hash_has_key(layout, b)
   if layout.hash_of(b) < layout.hash_of(a) {
     split_keeps_order(layout, layout.hash_of(b), layout.hash_of(a))
   }

@@ -37,8 +37,6 @@ proof fn hash_has_turn(span_bits: SpanBits, hash: u64) {
   claim 0 <= span_turn(hash, span_bits) < 1 << span_bits
   claim mirrored(span_turn(hash, span_bits), span_bits) == Int(hash >> (64 - span_bits))
 
-  prove hash >> (64 - span_bits) <= mask(span_bits) by bits
-
   mirroring_twice(Int(hash >> (64 - span_bits)), span_bits)
 }
 
@@ -93,7 +91,6 @@ proof fn item_has_hash(table: Table, index: Int) {
   claim table.layout.key_of(hash) == item.key
     and table.model.home(index) == table.layout.split(hash).home
 
-  item_comes_back(table, index)
   address_has_hash(table.layout, item.key, item.address)
 }
 
@@ -102,11 +99,9 @@ proof fn scan_begins(table: Table, slot: Int, low: u64, high: u64, wanted: u64?)
   claim table.offers_none_of(table.model.rank(slot), low, high, wanted)
 
   spec index = table.model.rank(slot)
-  rank_is_index(table.model, slot)
   prove every i in 0..index { table.item_hash(i) < low } by {
     item_has_hash(table, i)
     homes_grow(table.model, i, index - 1)
-    homes_keep_order(table.layout, low, table.item_hash(i))
   }
 }
 
@@ -119,10 +114,7 @@ proof fn scan_passes_home(table: Table, slot: Int, home: Int) {
   }
 
   spec index = table.model.rank(slot)
-  table_slot_facts(table, home)
-  rank_is_index(table.model, slot)
   no_home_between(table.model, index)
-  homes_grow(table.model, index, index)
 }
 
 proof fn scan_finds_run(table: Table, slot: Int, start: Int, home: Int) {
@@ -135,16 +127,8 @@ proof fn scan_finds_run(table: Table, slot: Int, start: Int, home: Int) {
 
   claim table.is_in_run_at(start, home) and model.rank(start) == index
 
-  homes_grow(model, index - 1, index)
-  homes_grow(model, index, index)
   no_home_between(model, index)
-  prove every other in model.home(index - 1) + 1..home { not table.home_bit(other) } by {
-    table_slot_facts(table, other)
-  }
-
   next_run(table, slot, start, home)
-  ranks_grow(model, slot, start)
-  if model.rank(start) > index { homes_grow(model, index, model.rank(start) - 1) }
 }
 
 proof fn scan_reads_slot(table: Table, slot: Int, home: Int) {
@@ -168,11 +152,7 @@ proof fn scan_reads_slot(table: Table, slot: Int, home: Int) {
   table_slot_facts(table, slot)
   slot_facts(model, slot)
   item_has_hash(table, index)
-  homes_grow(model, index, index + 1)
-  if next < model.slots() {
-    table_slot_facts(table, next)
-    slot_facts(model, next)
-  }
+  if next < model.slots() { slot_facts(model, next) }
 }
 
 proof fn scan_finds_first(table: Table, index: Int, low: u64, high: u64, wanted: u64?) {
@@ -190,10 +170,7 @@ proof fn scan_finds_first(table: Table, index: Int, low: u64, high: u64, wanted:
 
   item_has_hash(table, index)
   keys_are_distinct(table)
-  value_is_items(items, index)
   prove every i in index + 1..items.size { table.item_hash(i) > hash } by {
-    item_comes_back(table, index)
-    item_comes_back(table, i)
     hashes_keep_order(table.layout, item.key, item.address, items[i].key, items[i].address)
   }
 }
@@ -207,10 +184,8 @@ proof fn scan_ends(table: Table, slot: Int, low: u64, high: u64, wanted: u64?) {
 
   claim every key: u64 { not table.offers(key, low, high, wanted) }
 
-  rank_is_index(table.model, slot)
   prove every i in index..table.size { table.item_hash(i) > high } by {
     item_has_hash(table, i)
     homes_grow(table.model, index, i)
-    homes_keep_order(table.layout, table.item_hash(i), high)
   }
 }
