@@ -124,7 +124,8 @@ down, so `reserve` first if you expect it to.
 ## The demo
 
 demo/main.stet explores a sliding puzzle until it has seen every position or its memory is full. It
-keeps them all in one set, with the last two bits of each one's number of moves as its value.
+keeps them all in one set, where a 2-bit value marks those that are still to be expanded, and shows
+the way back.
 
     stet build demo/main.stet -o tmp/demo
     tmp/demo            # all 181,440 positions of the 8-puzzle, and one that takes 31 moves

@@ -40,18 +40,22 @@ fn Puzzle.after(self, position: u64, move: Move) -> u64? {
   position - (moved << (4 * cell)) + (moved << (4 * gap))
 }
 
-// A position's depth is the fewest moves that reach it, and its value is the last two bits of that.
-// A move changes the depth by one at most, so that's enough to tell which neighbors are nearer.
-fn mark(depth: Int) -> u64 { u64(depth % 4) }
+// A position's depth is the fewest moves that reach it. Until it's expanded, its value tells it
+// from the positions that are one deeper.
+fn waiting(depth: Int) -> u64 { u64(depth % 2) }
+
+// Afterward, its value tells it from those that are two deeper. Every move changes the depth by
+// exactly one, so that's enough to find the way back.
+fn expanded(depth: Int) -> u64 { u64(2 + depth / 2 % 2) }
 
 // Adds the positions that are one move beyond `depth`, and returns one of them, if there are any.
 fn Puzzle.expand(self, edit seen: ExactSet, depth: Int) -> u64? {
-  // The walk also gives nearer positions that have the same mark, but their neighbors aren't new.
-  var walk = seen.walk(mark(depth)), newest: u64? = none
+  var walk = seen.walk(waiting(depth)), newest: u64? = none
   while walk.step(seen) is some(entry) {
+    seen.put(entry.key, expanded(depth))
     for move in Move.all {
       neighbor = @after(entry.key, move) else continue
-      if seen.insert(neighbor, mark(depth + 1)) { newest = neighbor }
+      if seen.insert(neighbor, waiting(depth + 1)) { newest = neighbor }
     }
   }
 
@@ -63,7 +67,7 @@ fn Puzzle.solution(self, start: u64, depth: Int, seen: ExactSet) -> List<Move> {
   for nearer in reverse 0..depth {
     for move in Move.all {
       neighbor = @after(position, move) else continue
-      if seen.get(neighbor) == mark(nearer) {
+      if seen.get(neighbor) == expanded(nearer) {
         moves.push(move)
         position = neighbor
         break
@@ -83,7 +87,7 @@ fn Puzzle.print(self, position: u64) {
 
 fn Puzzle.explore(self, max_bytes: Size) {
   var seen = ExactSet(key_bits: 4 * @cells(), value_bits: 2, max_bytes: max_bytes)
-  seen.insert(@solved(), mark(0))
+  seen.insert(@solved(), waiting(0))
 
   // These describe the greatest depth whose positions have all been seen.
   var depth = 0, count = 1, hardest = @solved()
