@@ -187,9 +187,9 @@ nothing about speed.
 Only tested:
 - **That real memory stays within the limit while the table grows.** That depends on the allocator.
   On Linux, test/memory.sh grows sets to limits of 1 to 460 MB, and fails if the process's peak rises
-  by 0.5 MB more than the limit. It does the same for copies of every size of table, and beside
-  100 MB of other data. The margin is for rounding, and for small outgrown tables that the allocator
-  keeps for reuse. Other systems haven't been measured.
+  by 0.5 MB more than the limit. It does the same beside 100 MB of other data, and
+  test/copy_memory.sh does for copies of every size of table. The margin is for rounding, and for small
+  outgrown tables that the allocator keeps for reuse. Other systems haven't been measured.
 
   In a program that's already that large, a table with a limit under 4.2 MB shares the allocator's
   huge pages with other data, so the process can rise by about 4 MB more than that limit.
