@@ -1,9 +1,9 @@
 # Notes
 
 ## Open questions about the spec
-- Must a walk, or removing by value, take linear time even on keys that were chosen to collide? It's
-  taken not to. A step looks its place up again, as `get` does, so keys that slow `get` and `remove`
-  slow these too.
+- When only some of another set's keys fit, should adding it keep those? It's taken not to, since a
+  refusal changes nothing (rule 5). So the call can be refused as full while the set still has room
+  for some of the keys.
 
 ## Rules that must always hold
 1. The set says that it has a key exactly when I put that key in and haven't taken it out.
@@ -21,6 +21,10 @@
    between steps and however often the table grows.
 10. A step never gives a key or a value that the set doesn't have at that moment.
 11. Removing by value takes exactly the keys that have that value.
+12. After another set is added, the set has exactly the keys that were in either. Its old keys have
+    their old values, and its new keys have the other set's.
+13. Adding a set returns how many keys the set gained.
+14. A set that's added to another is left as it was.
 
 ## Other rules
 - A table is full when nine slots in ten are taken, except that one with a slot for every possible
@@ -45,5 +49,12 @@
   as fast as in a listing's, unless the walked table grows many times over.
 - Removing by value takes no extra memory, and time in proportion to the table's size. The table keeps
   its size, and the room is free for any keys. To a walk, it's like removing those keys one by one.
+- Adding a set is all or nothing. It's refused if any of its keys or values is too wide, even the value
+  of a key that's already there, or if the new keys would take the set past `max_keys()`. If several
+  reasons apply, it may give any. The other set's widths and limit don't matter.
+- Adding a set grows the table just as far as inserting its keys would, and takes no other memory. To
+  a walk, it's like inserting those keys.
+- Adding a set takes time in proportion to that set's table, plus any growth.
+- Keys that were chosen to collide may slow a walk, removing by value and adding a set.
 - The demo gives its whole limit to one set, keeps no queue or layer beside it, and prints a shortest
   solution.
