@@ -40,6 +40,7 @@ fn main() {
 | `ExactSet(key_bits, value_bits, max_bytes)` | Makes an empty set. Keys have 1 to 64 bits, and values 0 to 64. By default there are no values and no limit. It fails with `TooLittleMemory` if the smallest table doesn't fit, and 1,000 bytes is always enough. |
 | `insert(key, value)` | Adds a key, and returns whether it's new. A key that's already there keeps its value. The value defaults to 0. |
 | `put(key, value)` | Adds a key, or replaces its value. |
+| `insert_all(other)` | Inserts every key of another set with its value, and returns how many were new. A key that's already there keeps its value. |
 | `has(key)`, `get(key)` | Says whether the key is there, or returns its value or none. |
 | `remove(key)` | Removes a key, and returns its value or none. |
 | `remove_by_value(value)` | Removes every key that has the value, and returns how many went. |
@@ -51,8 +52,13 @@ fn main() {
 | `clone()` | Makes a copy, with the same widths, limit, keys, values, `bytes()` and listing order. |
 | `prefetch(key)` | Starts to load the memory for a key that you'll use soon. |
 
-Keys and values are `u64`s. `insert` and `put` fail with a `Refusal`, which is `:full`,
+Keys and values are `u64`s. `insert`, `put` and `insert_all` fail with a `Refusal`, which is `:full`,
 `:key_too_wide` or `:value_too_wide`, and `reserve` can fail with `:full`. A refusal changes nothing.
+
+So `insert_all` is all or nothing: if one of its inserts would be refused, it makes none of them, even
+where the rest would fit. The two sets may have different widths and limits, since only the actual keys
+and values have to fit. The table grows just as far as those inserts would take it, and the call takes
+no other memory. Its time is in proportion to the other set's table, plus any growth.
 
 The table starts small, and doubles in place whenever nine slots in ten are taken. Its last step takes
 it to the largest layout within `max_bytes`. It never shrinks. Choose a limit that the machine really
@@ -73,8 +79,8 @@ copies the table and then frees the first. That takes twice the memory for a mom
 then pass its limit by 2 MB as it grows. So make such a set in a method of the shared value, and
 leave it there.
 
-The scramble isn't secret. Someone who chooses keys to collide can make a set slow, and its walks and
-`remove_by_value` too, though its answers stay right and it holds just as many.
+The scramble isn't secret. Someone who chooses keys to collide can make a set slow, and its walks,
+`remove_by_value` and `insert_all` too, though its answers stay right and it holds just as many.
 
 ## Changing a set as you go through it
 

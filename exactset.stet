@@ -279,9 +279,7 @@ inline fn ExactSet.add(edit self, key: u64, value: u64) -> Int? fails Refusal {
 
   claim @grew_only_if_full(old self)
 
-  if key > mask(@table.layout.key_bits) { fail :key_too_wide }
-  if value > mask(@table.layout.value_bits) { fail :value_too_wide }
-
+  @check_widths(key, value)
   address = @address_of(key)
   place = @table.place_of(address)
   proof place_has_value(@table, key, address, place)
@@ -293,6 +291,11 @@ inline fn ExactSet.add(edit self, key: u64, value: u64) -> Int? fails Refusal {
   }
 
   none
+}
+
+inline fn ExactSet.check_widths(self, key: u64, value: u64) fails Refusal {
+  if key > mask(@table.layout.key_bits) { fail :key_too_wide }
+  if value > mask(@table.layout.value_bits) { fail :value_too_wide }
 }
 
 fn ExactSet.grow_and_add(edit self, key: u64, value: u64) fails Refusal {
@@ -316,6 +319,27 @@ fn ExactSet.grow_and_add(edit self, key: u64, value: u64) fails Refusal {
   place = @table.place_of(address)
   proof place_has_value(@table, key, address, place)
   @table.insert(proof_only(key), address, place, value)
+}
+
+// Inserts every key of another set with its value, and returns how many were new. If any of those
+// inserts would be refused, it makes none of them.
+pub fn ExactSet.insert_all(edit self, other: ExactSet) -> ignorable Int fails Refusal {
+  // Whatever can be refused comes before the first change.
+  count = @count_new_keys(other)
+  @reserve(@size() + count)
+  for entry in other.entries() { @insert(entry.key, entry.value) }
+  count
+}
+
+// Counts the keys of another set that this one lacks. It fails if any key or value is too wide.
+fn ExactSet.count_new_keys(self, other: ExactSet) -> Int fails Refusal {
+  var count = 0
+  for entry in other.entries() {
+    @check_widths(entry.key, entry.value)
+    if not @has(entry.key) { count += 1 }
+  }
+
+  count
 }
 
 // Grows the table now, so that it holds `count` keys in all without growing again. It fails with

@@ -312,6 +312,89 @@ test "removing by 0 empties a set that has no values" {
   expect set.size() == 0 and set.keys().count() == 0
 }
 
+// Returns a set of the keys from `first` to `last`, which all have the same value.
+fn ranged(
+  key_bits: KeyBits,
+  value_bits: ValueBits,
+  first: u64,
+  last: u64,
+  value: u64 = 0,
+) -> ExactSet {
+  var set = ExactSet(key_bits, value_bits)
+  for key in first..=last { set.insert(key, value) }
+  set
+}
+
+test "adding a set brings its new keys with their values, and leaves the old values" {
+  var set = numbered(40, 4, 1000)
+  other = ranged(40, 4, 500, 1499, 15)
+  expect set.insert_all(other) == 500
+  expect set.size() == 1500 and set.get(600) == 8 and set.get(1200) == 15
+  expect other.size() == 1000 and other.get(600) == 15
+  expect set.insert_all(other) == 0 and set.insert_all(ExactSet(40, 4)) == 0
+}
+
+test "a set of other widths can be added if its keys and values fit" {
+  var wide = ExactSet(64, 2)
+  expect wide.insert_all(numbered(8, 0, 256)) == 256
+  expect keys_below(256).all(key => wide.get(key) == 0)
+
+  var narrow = ExactSet(8, 2), other = ExactSet(64, 8)
+  other.insert(0, 1)
+  other.insert(255, 3)
+  expect narrow.insert_all(other) == 2 and narrow.get(0) == 1 and narrow.get(255) == 3
+
+  var widest = ExactSet(64, 64)
+  most = u64.max_value()
+  expect widest.insert_all(ranged(64, 64, most, most, most)) == 1 and widest.get(most) == most
+}
+
+test "adding a set is refused for a wide key, or a wide value even if its key is there" {
+  var set = ranged(8, 2, 1, 1)
+  expect set.insert_all(ranged(64, 8, 256, 256)) fails :key_too_wide
+  expect set.insert_all(ranged(64, 8, 1, 1, 4)) fails :value_too_wide
+  expect set.is_same_as(ranged(8, 2, 1, 1))
+}
+
+test "a full set takes a set of keys that it has, and no other" {
+  var set = numbered(40, 4, 576, 3000)
+  expect set.insert_all(ranged(40, 4, 0, 99)) == 0
+  expect set.insert_all(ranged(40, 4, 576, 576)) fails :full
+  expect set.is_same_as(numbered(40, 4, 576, 3000))
+}
+
+test "a set that's refused for one key adds none of the others, and doesn't grow the table" {
+  var set = numbered(40, 4, 10, 3000), other = ranged(64, 8, 0, 574)
+  before = copy set
+  other.insert(1 << 40)
+  expect set.insert_all(other) fails :key_too_wide
+  other.remove(1 << 40)
+  other.insert(575, 16)
+  expect set.insert_all(other) fails :value_too_wide
+  other.put(575, 15)
+  other.insert(576)
+  expect set.insert_all(other) fails :full
+  expect set.is_same_as(before)
+  other.remove(576)
+  expect set.insert_all(other) == 566 and set.size() == set.max_keys()
+}
+
+test "adding a set grows the table only for the keys that are new" {
+  var set = numbered(64, 0, 5000)
+  expect set.bytes() == 54_272
+  second = set.clone()
+  expect set.insert_all(second) == 0 and set.bytes() == 54_272
+  expect set.insert_all(numbered(64, 0, 100_000)) == 95_000 and set.bytes() == 802_816
+}
+
+test "a walk keeps its place when a set is added" {
+  var set = numbered(40, 4, 50), walk = set.walk()
+  first = List.filled_by(10, _ => walk.step(set) else panic("it ended early"))
+  expect set.insert_all(ranged(40, 4, 1000, 50_999)) == 50_000
+  keys = sorted_keys(first + walk.finish(set))
+  expect keys[..50] == keys_below(50) and Set.of(keys).size == keys.size
+}
+
 // Setting aside the whole of such a limit too soon once ended the program for lack of memory.
 test should_set_aside_all {
   600_000_000, 64_000_000_000    => false
