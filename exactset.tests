@@ -446,6 +446,28 @@ fn Pair.remove_by_value(edit self, value: u64) {
   @compare_all()
 }
 
+// Adds a set, and compares that with making its inserts one by one on a copy.
+fn Pair.insert_all(edit self, other: Pair) {
+  var one_by_one = @set.clone(), refusals = List<Refusal>(), joined = @model
+  for key, value in other.model {
+    _ = one_by_one.insert(key, value) catch refusal { refusals.push(refusal) }
+    if not joined.has(key) { joined[key] = value }
+  }
+
+  if refusals.is_empty() {
+    expect @set.insert_all(other.set) == joined.size - @model.size
+    expect @set.bytes() == one_by_one.bytes() and @set.size() == joined.size
+    @model = joined
+  } else {
+    before = copy @set
+    expect @set.insert_all(other.set) fails refusal and refusals.has(refusal)
+    expect @set.is_same_as(before)
+  }
+
+  @compare_all()
+  other.compare_all()
+}
+
 fn Pair.compare_all(self) {
   for key, value in @model { expect @set.get(key) == value }
   listed = @set.entries().map(entry => (entry.key, entry.value))
@@ -541,6 +563,36 @@ test "removing by each value in turn empties a full set of crowded keys" {
   expect pair.set.size() == 0
 }
 
+test "adding a set agrees with inserting its keys one by one" (
+  key_bits: KeyBits,
+  value_bits: ValueBits,
+  spare: SpareBytes,
+  crowd: Crowd,
+  seed: u64,
+) {
+  var pair = Pair(key_bits, value_bits, 8 * (key_bits + value_bits + 1) + spare)
+  var rng = random.new(seed)
+  keys = List.filled_by(2 * pair.max_keys, _ => crowd.key(key_bits, edit rng))
+  for _ in 0..6 {
+    other_key_bits = (key_bits + rng.below(4) - 1).clamp(1, 64)
+    other_value_bits = (value_bits + rng.below(4) - 1).clamp(0, 64)
+    var other = Pair(other_key_bits, other_value_bits, 100_000)
+    for _ in 0..rng.below(pair.max_keys) {
+      value = rng.next() & mask(min(value_bits, other_value_bits))
+      other.call(:insert, keys[rng.below(keys.size)] & mask(other_key_bits), value)
+    }
+
+    // Sometimes it has one key or one value that may not fit.
+    match rng.below(6) {
+      0 => other.call(:put, mask(other_key_bits), 0)
+      1 => other.call(:put, keys[0] & mask(other_key_bits), mask(other_value_bits))
+      else => {}
+    }
+
+    pair.insert_all(other)
+  }
+}
+
 // A walk, with what the rules say of it. It owes the keys that have matched since it started.
 type Walker { walk: Walk, wanted: u64?, owed: Set<u64>, given: Set<u64>, has_ended: Bool = false }
 
@@ -584,6 +636,15 @@ fn exercise_walks(take start: Pair, crowds: [Crowd], seed: u64) {
       pair.call(Call.all[rng.below(Call.all.size)], key, u64(rng.below(3)) & mask(value_bits))
       for edit walker in walkers { walker.notice_change(pair, key) }
       if rng.below(2) == 0 { walkers[rng.below(walkers.size)].step(pair) }
+    }
+
+    if rng.below(3) == 0 {
+      var other = Pair(key_bits, value_bits, pair.max_bytes)
+      for _ in 0..pair.max_keys / 3 {
+        other.call(:insert, keys[rng.below(keys.size)], u64(rng.below(3)) & mask(value_bits))
+      }
+
+      pair.insert_all(other)
     }
 
     if rng.below(3) == 0 {
