@@ -10,7 +10,7 @@ const status_file: Path = "/proc/self/status"
 // This covers the set's own record, the stack, and rounding to pages.
 const slack_bytes = 500_000
 
-type Way = insert | reserve | jump | stay
+type Way = insert | reserve | jump | insert_all | stay
 
 // Reads a line such as "VmHWM:  1234 kB".
 fn status_bytes(field: Str) -> Int {
@@ -23,7 +23,7 @@ fn fill(edit set: ExactSet, count: Int) {
   for key in set.size()..min(count, set.max_keys()) { set.insert(u64(key)) }
 }
 
-fn grow(edit set: ExactSet, way: Way) {
+fn grow(edit set: ExactSet, way: Way, source: ExactSet) {
   match way {
     :insert => {
       fill(edit set, set.max_keys())
@@ -40,6 +40,7 @@ fn grow(edit set: ExactSet, way: Way) {
       fill(edit set, 100_000)
       set.reserve(set.max_keys())
     }
+    :insert_all => set.insert_all(source)
     :stay => {}
   }
 }
@@ -57,6 +58,13 @@ fn main() -> u8 {
   // The allocator keeps larger lists for reuse once a process has much else in memory.
   other_bytes = Env.get("OTHER_BYTES")?.to_int() else 0
   other = List.filled(other_bytes, u8(1))
+
+  // The set that's to be added takes all its memory before the measuring starts.
+  var source = ExactSet(key_bits, value_bits, max_bytes)
+  if way is :insert_all {
+    source.reserve(source.max_keys())
+    fill(edit source, source.max_keys())
+  }
 
   // The first reading loads the code that reads.
   _ = status_bytes("VmRSS:")
@@ -85,7 +93,7 @@ fn main() -> u8 {
     base_bytes = empty_bytes + original.bytes()
   }
 
-  grow(edit set, way)
+  grow(edit set, way, source)
   peak = status_bytes("VmHWM:") - base_bytes
 
   Console.print(
@@ -94,6 +102,7 @@ fn main() -> u8 {
   )
   if other.has(0) { panic("the other memory changed") }
   if original.size() > 0 and not original.has(0) { panic("the original changed") }
+  if set.size() < source.size() { panic("some keys weren't added") }
   if peak < set.bytes() - slack_bytes { panic("the measurement missed some of the table") }
   if peak > max_bytes + slack_bytes { panic("the set took more memory than its limit") }
   if way is :stay and peak > set.bytes() + slack_bytes { panic("the set took more than its table") }
@@ -101,6 +110,8 @@ fn main() -> u8 {
 }
 
 fn usage() -> u8 {
-  Log.line("usage: memory BYTES KEY_BITS VALUE_BITS insert|reserve|jump|stay [KEYS_TO_COPY]")
+  Log.line(
+    "usage: memory BYTES KEY_BITS VALUE_BITS insert|reserve|jump|insert_all|stay [KEYS_TO_COPY]"
+  )
   2
 }

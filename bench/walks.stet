@@ -1,18 +1,9 @@
 // Times walks that change large sets, and fails if one takes 5 seconds. Each would take quadratic
 // time if a walk came in the table's own order, or searched further than it had to.
 import exactset { ExactSet }
+import ./timing { time }
 
 const full_size = 617_126
-
-// Runs `work`, which returns a number of keys.
-fn time<E>(name: Str, expected: Int, work: fn() -> Int fails E) {
-  start = Clock.monotonic()
-  count = work()
-  elapsed = Clock.monotonic() - start
-  Console.print("{name}: {count.with_commas()} keys in {elapsed.ms()} ms")
-  if count != expected { panic("that's the wrong number of keys") }
-  if elapsed >= 5s { panic("that took too long") }
-}
 
 fn copied_size(set: ExactSet) -> Int {
   var walk = set.walk(), second = ExactSet(64, 2)

@@ -60,6 +60,11 @@ is_refused use-after-move "$@" 'layer.seen.insert(7)' \
   'Console.print("{layer.seen.has(7)} {layers[0].seen.has(7)}")'
 prints true "$@" 'layers[0].seen.insert(7)' 'Console.print("{layers[0].seen.has(7)}")'
 
+# Adding a set only borrows it, and adding one to itself would need a copy.
+set -- 'var a = ExactSet(64), b = ExactSet(8)' 'b.insert(7)'
+is_refused edit-overlap "$@" 'a.insert_all(a)'
+prints "1 1" "$@" 'a.insert_all(b)' 'Console.print("{a.size()} {b.size()}")'
+
 # Each way that Stet has to copy a value is tried on a set, and on each kind of thing that holds one.
 # A line gives the holder's type, its value and the way to its set.
 while IFS='|' read -r type value set; do

@@ -15,6 +15,11 @@ stet build bench/memory.stet -o "$folder/memory"
 # If a table doesn't set its room aside, the lists that it outgrew add about 1 MB to these.
 for bytes in 1000000 5000000 20000000; do "$folder/memory" $bytes 64 2 insert; done
 
+# Adding a set takes no memory but the table's, whether that starts new or as a copy.
+for bytes in 1000000 5000000 20000000; do
+  for keys in "" 10000; do "$folder/memory" $bytes 64 2 insert_all $keys; done
+done
+
 # The allocator treats lists differently by their size, and so does the set. So these limits rise by
 # two thirds at a time, from 1 MB to 460 MB, and each falls at its own place within a huge page.
 bytes=1000000
