@@ -77,6 +77,34 @@ pub spec fn ExactSet.refusal_of(self, key: u64, value: u64) -> Refusal? {
   if @value_of(key) is none and @size() == @max_keys() { :full } else { none }
 }
 
+// The keys that the set has.
+pub spec fn ExactSet.key_set(self) -> SpecSet<u64> {
+  opaque
+
+  claim every key: u64 { result.has(key) == (@value_of(key) is not none) }
+  claim result.size() == @size()
+
+  SpecSet.of(@table.model.items.map(item => item.key))
+}
+
+// The keys of another set that this one lacks.
+pub spec fn ExactSet.new_keys(self, other: ExactSet) -> SpecSet<u64> {
+  other.key_set().difference(@key_set())
+}
+
+// Says that `insert_all` has this reason to refuse another set. It may have several.
+pub spec fn ExactSet.must_refuse(self, other: ExactSet, why: Refusal) -> Bool {
+  match why {
+    :key_too_wide => any key: u64 {
+      other.value_of(key) is not none and Int(key) >= 1 << @largest.key_bits
+    }
+    :value_too_wide => any key: u64 {
+      other.value_of(key) is some(value) and Int(value) >= 1 << @largest.value_bits
+    }
+    :full => @size() + @new_keys(other).size() > @max_keys()
+  }
+}
+
 // Says that the table is the smallest, or has under twice the slots that `count` keys need.
 pub spec fn ExactSet.is_sized_for(self, count: Int) -> Bool { @table.layout.is_sized_for(count) }
 
@@ -84,7 +112,7 @@ pub spec fn ExactSet.is_sized_for(self, count: Int) -> Bool { @table.layout.is_s
 // then didn't grow too far.
 pub spec fn ExactSet.grew_only_if_full(self, before: ExactSet) -> Bool {
   if @size() > before.room() { return @is_sized_for(@size()) }
-  @room() == before.room() and @bytes() == before.bytes()
+  @table.layout == before.table.layout and @room() == before.room() and @bytes() == before.bytes()
 }
 
 // Makes an empty set. Its table starts small and grows as keys arrive, but never takes more than
@@ -324,22 +352,115 @@ fn ExactSet.grow_and_add(edit self, key: u64, value: u64) fails Refusal {
 // Inserts every key of another set with its value, and returns how many were new. If any of those
 // inserts would be refused, it makes none of them.
 pub fn ExactSet.insert_all(edit self, other: ExactSet) -> ignorable Int fails Refusal {
+  claim if fails why {
+    (old self).must_refuse(other, why) and identical(self, old self)
+  }
+
+  claim if succeeds {
+    every why: Refusal { not (old self).must_refuse(other, why) }
+  }
+
+  claim if succeeds {
+    every key: u64 {
+      @value_of(key) == ((old self).value_of(key) else other.value_of(key))
+    }
+  }
+
+  claim if succeeds {
+    result == (old self).new_keys(other).size() and @size() == old @size() + result
+  }
+
+  claim @grew_only_if_full(old self)
+  claim never panics
+  claim terminates
+
   // Whatever can be refused comes before the first change.
+  spec before = self
   count = @count_new_keys(other)
   @reserve(@size() + count)
-  for entry in other.entries() { @insert(entry.key, entry.value) }
+
+  spec layout = @table.layout
+  spec var unlisted = other.key_set()
+  spec var missing = before.new_keys(other)
+  for entry in other.entries() {
+    invariant before.has_yet_to_see(other, _rest, unlisted, missing)
+    invariant every key: u64 {
+      @value_of(key)
+        == if missing.has(key) { none } else { before.value_of(key) else other.value_of(key) }
+    }
+
+    invariant @size() + missing.size() == before.size() + count and @table.layout == layout
+    decreases unlisted.size()
+
+    spec unlisted = unlisted.without(entry.key)
+    spec missing = missing.without(entry.key)
+    prove other.value_of(entry.key) == entry.value
+    prove @value_of(entry.key) is not none or @size() < before.size() + count
+    prove @refusal_of(entry.key, entry.value) is none
+    @insert(entry.key, entry.value)
+  }
+
+  proof has_no_keys(missing)
   count
 }
 
 // Counts the keys of another set that this one lacks. It fails if any key or value is too wide.
 fn ExactSet.count_new_keys(self, other: ExactSet) -> Int fails Refusal {
+  claim if fails why { @must_refuse(other, why) }
+  claim if succeeds {
+    not @must_refuse(other, :key_too_wide) and not @must_refuse(other, :value_too_wide)
+  }
+
+  claim if succeeds { result == @new_keys(other).size() and result <= other.size() }
+  claim never panics
+  claim terminates
+  claim never allocates
+
   var count = 0
+  spec var unlisted = other.key_set()
+  spec var missing = @new_keys(other)
   for entry in other.entries() {
+    invariant @has_yet_to_see(other, _rest, unlisted, missing)
+    invariant every key: u64 {
+      if not unlisted.has(key) and other.value_of(key) is some(value) {
+        Int(key) < 1 << @largest.key_bits and Int(value) < 1 << @largest.value_bits
+      }
+    }
+
+    invariant count + missing.size() == @new_keys(other).size()
+    invariant count + unlisted.size() <= other.size()
+    decreases unlisted.size()
+
+    spec unlisted = unlisted.without(entry.key)
+    spec missing = missing.without(entry.key)
     @check_widths(entry.key, entry.value)
     if not @has(entry.key) { count += 1 }
   }
 
+  proof has_no_keys(missing)
   count
+}
+
+// Says that `unlisted` is the keys that a listing of another set has yet to give, and that
+// `missing` is those of them that this set lacks.
+spec fn ExactSet.has_yet_to_see(
+  self,
+  other: ExactSet,
+  rest: Entries,
+  unlisted: SpecSet<u64>,
+  missing: SpecSet<u64>,
+) -> Bool {
+  every key: u64 {
+    rest.to_come(key) == (if unlisted.has(key) { other.value_of(key) } else { none })
+      and missing.has(key) == (rest.to_come(key) is not none and @value_of(key) is none)
+  }
+}
+
+proof fn has_no_keys(keys: SpecSet<u64>) {
+  require every key: u64 { not keys.has(key) }
+  claim keys.size() == 0
+
+  if keys.keys().first() is some(key) { prove keys.has(key) }
 }
 
 // Grows the table now, so that it holds `count` keys in all without growing again. It fails with
