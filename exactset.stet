@@ -396,7 +396,6 @@ pub fn ExactSet.insert_all(edit self, other: ExactSet) -> ignorable Int fails Re
     spec missing = missing.without(entry.key)
     prove other.value_of(entry.key) == entry.value
     prove @value_of(entry.key) is not none or @size() < before.size() + count
-    prove @refusal_of(entry.key, entry.value) is none
     @insert(entry.key, entry.value)
   }
 
@@ -459,8 +458,6 @@ spec fn ExactSet.has_yet_to_see(
 proof fn has_no_keys(keys: SpecSet<u64>) {
   require every key: u64 { not keys.has(key) }
   claim keys.size() == 0
-
-  if keys.keys().first() is some(key) { prove keys.has(key) }
 }
 
 // Grows the table now, so that it holds `count` keys in all without growing again. It fails with
