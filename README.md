@@ -24,6 +24,8 @@ fn main() {
   var branch = seen.clone()
   branch.put(0x8_7654_3210, 9)
   for entry in branch.entries() { Console.print("in the copy, it has {entry.value}") }
+  branch.insert(0x8_7654_3201, 10)
+  Console.print("new keys from the copy: {seen.insert_all(branch)}")
 
   var key: u64 = 0
   loop {
@@ -173,19 +175,24 @@ These are proved of the real code, down to its bits, for every width, limit and 
   key keeps its value, and the table keeps its size.
 - **`insert` and `put` refuse only what they must:** a key or a value that's too wide, or a new key
   when the set has `max_keys()`. The refusal says which, and changes nothing.
+- **`insert_all` leaves exactly the keys that were in either set.** Old keys keep their values, new
+  ones have the other set's, and it returns how many the set gained. It's refused just when a key or a
+  value is too wide, or the new keys would pass `max_keys()`. The refusal gives a reason that applies,
+  and changes nothing.
 - **`reserve` makes the room.** It fails only for more than `max_keys()`, and then changes nothing.
   Otherwise the set holds that many in all without a refusal, and without growing.
 - **The table fits in `max_bytes`** after every call, and so does the room that growth or `clone` is
   told to set aside. No layout that fits would hold more keys. A slot has only its remainder, its
   value and two bits.
 - **No call panics or runs forever.** That's claimed of making a set, `clone`, `insert`, `put`,
-  `has`, `get`, `remove`, `remove_by_value`, `reserve`, `walk` and each step of a listing or a walk.
-  `prefetch` doesn't panic either.
+  `insert_all`, `has`, `get`, `remove`, `remove_by_value`, `reserve`, `walk` and each step of a listing
+  or a walk. `prefetch` doesn't panic either.
 - `has`, `get`, `remove`, `remove_by_value`, a listing and a walk never allocate, and nor does the
   rearranging of a table that's growing.
 
-The compiler itself refuses an unasked copy, and keeps a change to one set out of another.
-test/copies.sh checks that such programs don't build.
+The compiler itself refuses an unasked copy, and keeps a change to one set out of another. So
+`insert_all` can't change the set that it reads, and a set can't be added to itself. test/copies.sh
+checks that programs that would copy a set don't build.
 
 The proofs stop at the machine. Running out of real memory still ends the program, and they say
 nothing about speed.
@@ -203,6 +210,8 @@ Only tested:
 - That the scramble spreads keys evenly, and that the orders of a listing and a walk are spread over
   the table.
 - That walks and `remove_by_value` are fast. test/walks.sh times them on large sets.
+- That `insert_all` ends with the very size of table that its inserts would, takes no other memory and
+  is fast. test/memory.sh measures it, and test/insert_all.sh times it.
 - The demo. Its counts and solutions are compared with a plain search's, and test/demo.sh checks its
   answers and its memory at 25 MB.
 

@@ -21,6 +21,7 @@ diff - "$folder/output" <<END
 reached by move 7
 876543210 has 7
 in the copy, it has 9
+new keys from the copy: 1
 full at 288000 keys, in 1000000 bytes
 END
 
