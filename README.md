@@ -162,10 +162,11 @@ These are proved of the real code, down to its bits, for every width, limit and 
 - **Making a set fails only if the smallest table doesn't fit,** and then says what that table needs.
 - **Answers are exact.** A new set is empty. `insert`, `put` and `remove` change their own key as the
   table above says, and no other key or value. `has` and `get` report just what they left.
-- **Growth keeps every key and value.** A new table is the smallest. It grows only when it must, and
-  then to under twice the slots that it needs at nine in ten.
+- **Growth keeps every key and value.** A table starts at the smallest size, and grows only when its
+  keys, or those that you reserve, wouldn't fit. It then has less than twice the slots that they need,
+  given that nine slots in ten can be filled.
 - **A copy starts as its original is,** bit for bit, with the same widths and limit. All the rules
-  here then hold of it too. A small one is told to set aside only its table.
+  here then hold of it too. A copy of a small set plans no spare room.
 - **A listing has each key once,** with its value, and nothing else. `size()` is the number of keys.
 - **A walk gives each key that stays exactly once, and no key twice,** whatever changes between its
   steps. A walk for a value gives only keys that have it, and misses none that has it throughout. A
@@ -181,18 +182,19 @@ These are proved of the real code, down to its bits, for every width, limit and 
   and changes nothing.
 - **`reserve` makes the room.** It fails only for more than `max_keys()`, and then changes nothing.
   Otherwise the set holds that many in all without a refusal, and without growing.
-- **The table fits in `max_bytes`** after every call, and so does the room that growth or `clone` is
-  told to set aside. No layout that fits would hold more keys. A slot has only its remainder, its
-  value and two bits.
+- **The table fits in `max_bytes`** after every call, and so does the room that growth or `clone`
+  plans to set aside. What the program really takes is only tested (see below).
+- **The limit isn't wasted.** No other size of this table that fits the limit would hold more keys. A
+  slot has only the part of a key that its position doesn't imply, the value and two bits.
 - **No call panics or runs forever.** That's claimed of making a set, `clone`, `insert`, `put`,
   `insert_all`, `has`, `get`, `remove`, `remove_by_value`, `reserve`, `walk` and each step of a listing
   or a walk. `prefetch` doesn't panic either.
 - `has`, `get`, `remove`, `remove_by_value`, a listing and a walk never allocate, and nor does the
   rearranging of a table that's growing.
 
-The compiler itself refuses an unasked copy, and keeps a change to one set out of another. So
-`insert_all` can't change the set that it reads, and a set can't be added to itself. test/copies.sh
-checks that programs that would copy a set don't build.
+The compiler itself keeps a change to one set out of another. So `insert_all` can't change the set
+that it reads, and a set can't be added to itself. It also refuses a copy that you didn't ask for, as
+test/copies.sh checks, except the runtime's copy for a shared value that's described above.
 
 The proofs stop at the machine. Running out of real memory still ends the program, and they say
 nothing about speed.
@@ -204,11 +206,15 @@ Only tested:
   test/copy_memory.sh does for copies of every size of table. The margin is for rounding, and for small
   outgrown tables that the allocator keeps for reuse. Other systems haven't been measured.
 
-  In a program that's already that large, a table with a limit under 4.2 MB shares the allocator's
-  huge pages with other data, so the process can rise by about 4 MB more than that limit.
+  Those programs don't use `tasks`. In one that does, each set can pass its limit by about 1 MB, which
+  is a known bug (REVIEWS.md).
+
+  In a program with 100 MB of other data, a table with a limit under 4.2 MB shares the allocator's
+  huge pages with that data, so the process can rise by about 4 MB more than that limit.
 - That `bytes()` reports the table's size, and that `max_keys()` is nine slots in ten.
 - That the scramble spreads keys evenly, and that the orders of a listing and a walk are spread over
-  the table.
+  the table. That isn't so of a small set's first few keys, and gathering those from thousands of sets
+  takes quadratic time, which is a known bug (REVIEWS.md).
 - That walks and `remove_by_value` are fast. test/walks.sh times them on large sets.
 - That `insert_all` ends with the very size of table that its inserts would, takes no other memory and
   is fast. test/memory.sh measures it, and test/insert_all.sh times it.
