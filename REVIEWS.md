@@ -78,3 +78,94 @@ All of this was right, from a program that imports the package.
   small sets. Ten with limits of 100 or 300 MB were about 0.1 MB over each.
 - The demo on ten shapes of board, with too little memory, with the highest limit and with bad
   arguments. Its counts for whole puzzles are the known ones. Its solutions weren't replayed.
+
+## 2027-01-07, at 26d1219
+This looked where the review above didn't, at the same code, so that review's two bugs are still there.
+It found two more, and a second way to meet bug 2. No answer was wrong.
+
+### Bug 3: a set with a limit above 268 MB asks for more than that, and its task is stopped
+**Input.** Fill a set of 300 MB, in a task that may use 340 MB and has no other data.
+
+```stet
+count = tasks.isolated(limits: tasks.Limits { memory: 340_000_000 }, () => {
+  var seen = ExactSet(64, 2, 300_000_000), key: u64 = 0
+  loop {
+    seen.insert(key) catch Refusal.full { break }
+    key += 1
+  }
+
+  seen.size()
+})
+```
+
+**Right answer.** 50,232,556, which is `max_keys()`, after a clean refusal. The limit "covers the moment
+of growing" (NOTES.md, and rule 4), and the task has 40 MB to spare. A set of 268 MB fills properly in a
+task that may use 269 MB.
+
+**What it did.** At about 7.5 million keys, an `insert` stopped the task, and the whole set was lost:
+"its limit is 332031 KB, and it's using 46080 KB and asked for 292969 KB more". That's 347 MB.
+- A set of 400 MB is stopped in a task of 480 MB, one of 750 MB in 900 MB, and one of 1 GB in 1.15 GB.
+  Each was under a quarter full. Growing by `reserve` in steps is stopped too.
+- A task with no limit of its own is stopped by the process's, as with `STET_MEMORY=330M` for 300 MB.
+- The same set fills properly in `main`. The process's peak, which the tests measure, doesn't show it.
+
+### Bug 4: a full set that makes room by dropping its first keys gets slower and slower
+**Input.** Keep searching in 1 MB, by forgetting half of the positions whenever the set is full. The keys
+are plain counting numbers.
+
+```stet
+var seen = ExactSet(64, 2, 1_000_000)
+for key in 0..20_000_000 {
+  if seen.size() == seen.max_keys() {
+    var walk = seen.walk()
+    for _ in 0..seen.max_keys() / 2 {
+      if walk.step(seen) is some(entry) { seen.remove(entry.key) }
+    }
+  }
+
+  seen.insert(u64(key))
+}
+```
+
+**Right answer.** Under 10 s, at a steady rate. Dropping every other key of the walk instead takes 8.3 s,
+and dropping the oldest half takes 5.5 s. No key was chosen to collide, and the table never grows during
+a walk, so neither excuse in NOTES.md applies.
+
+**What it did.** It took 187 s. The other times here were taken with several runs at once, where it took
+234 s. The time is quadratic: 13 s for the first 5 million keys, and 53 s for the first 10 million. At the
+end a `has` takes 5 µs, in place of 35 ns.
+- Dropping the first half of `keys()` takes 258 s. Dropping a walk's first tenth takes 131 s for 10
+  million keys, and dropping its first 1,000 takes 89 s for 5 million.
+- With a limit of 4.2 MB, 40 million keys take 211 s, against 19 s for every other key.
+- It resembles bug 1, but has just one set, of 141,120 keys, so README.md's warning about small sets
+  doesn't cover it. The review above lists such evicting as right, so check a cure against both inputs.
+
+### Bug 2 also happens under `stet run`, without tasks
+`stet run bench/memory.stet -- 20000000 64 2 insert` fails that program's own check, at 21,061,632 bytes.
+So does a build with `--dev`, at 26 of 100 limits from 4.2 to 24 MB. A plain build and a release keep all
+100. README.md names only programs that use `tasks`.
+
+### For the owner to decide
+None of these breaks a stated rule.
+- **Giving small sets a limit can make them take five times their `bytes()`.** A million sets of 60 keys,
+  with limits of 1 MB, report 976 MB and take 5.35 GB. With no limit they take 1.16 GB. Likewise 200 sets
+  of 30,000 keys, with limits of 300 MB, report 85 MB and take 282 MB, against 86 MB with no limit.
+- **A task is charged a set's whole limit almost at once.** In a task that may use 50 MB, a set with a
+  limit of 100 MB is stopped before it has 10,000 keys, which take 0.1 MB. With no limit it's fine.
+  README.md says to choose a limit that the machine has, and doesn't mention a task's.
+- **A program that says `must not panic` can't be released with this package,** though the calls are
+  proved not to panic. `stet release` rejects the package's guards. `must only panic explicitly` works.
+
+### What else was tried
+All of this was right.
+- The demo on all 19 boards, at 1 and 2 MB. Each solution was replayed, and a separate search confirmed
+  that it's a shortest one, and the count of positions at that depth.
+- 21 million random removals and inserts in each of three full tables, with no slowing and the right keys
+  afterward. Also 10 million evictions by walks that each ran to their end.
+- Splitting a listing into 2 to 1,000 sets, in stretches or in turn, and joining them by `insert_all`.
+- Keys of 12 to 22 bits, with limits one byte either side of a table that has a slot for every key.
+- Memory when sets of 1 to 300 MB are made and dropped one after another. A set that stays in a shared
+  value, as README.md advises, or that's filled by `tasks.each`, shows only bug 2's excess.
+- 24 more ways to copy a set unasked or to change it under a listing, through a `Map`, a list's methods,
+  an array, an optional, `Frozen` and a task's result. None builds.
+- `stet release` of the package, and of a program that imports it and makes every kind of call.
