@@ -48,7 +48,7 @@ pub unique type ExactSet {
   is_yet_to_move: Bool,
 }
   // It's in both lists for a moment, so it has to be well within the limit until then.
-  claim if @is_yet_to_move { 4 * @table.bytes() <= @max_bytes }
+  claim if @is_yet_to_move { @can_move_from(@table.bytes()) }
   claim @table.bytes() <= @max_bytes and @largest.bytes() <= @max_bytes
   claim @table.layout.is_step_to(@largest) and @largest.holds_most_within(@max_bytes)
   claim @table.is_valid() and 0 <= @table.size <= @table.layout.capacity()
@@ -56,6 +56,17 @@ pub unique type ExactSet {
   claim 8 * @table.bytes()
     == @table.layout.slots() * (@table.layout.remainder_bits + @table.layout.value_bits + 2)
   claim every method { @max_bytes == old @max_bytes and @largest == old @largest }
+
+// Says that the table can leave a list of this size. That list's pages fit within the limit beside
+// their copies. A task is charged for all of both lists, and that's at most 1% or 1 MB over.
+spec fn ExactSet.can_move_from(self, list_bytes: Int) -> Bool {
+  4 * list_bytes <= @max_bytes and list_bytes <= max(@max_bytes / 100, 1_000_000)
+}
+
+// Says that a list with this much room is the table's last, or is one that it can leave.
+spec fn ExactSet.can_set_aside(self, room_bytes: Int) -> Bool {
+  room_bytes <= @max_bytes and (room_bytes == @largest.bytes() or @can_move_from(room_bytes))
+}
 
 // The claims describe a set by this: a key's value, or none if the set doesn't have the key.
 pub spec fn ExactSet.value_of(self, key: u64) -> u64? { @table.value_of(key) }
@@ -164,7 +175,10 @@ pub fn ExactSet.clone(self) -> ExactSet {
   claim identical(result.table, @table)
     and result.largest == @largest
     and result.max_bytes == @max_bytes
-  claim before Table.copy_to_room(_, room_bytes) { @bytes() <= room_bytes <= @max_bytes }
+  claim before Table.copy_to_room(_, room_bytes) {
+    @bytes() <= room_bytes and @can_set_aside(room_bytes)
+  }
+
   claim before Table.copy_to_room(_, room_bytes) {
     if @bytes() <= 1 << 18 and 16 * @bytes() <= @max_bytes { room_bytes == @bytes() }
   }
@@ -466,9 +480,9 @@ pub fn ExactSet.reserve(edit self, count: Int) fails Refusal {
   claim if count > @max_keys() { fails :full } else { succeeds and @room() >= count }
   claim if fails or count <= old @room() { identical(self, old self) } else { @is_sized_for(count) }
   claim @size() == old @size() and every key: u64 { @value_of(key) == (old self).value_of(key) }
-  claim before Table.grow(_, _, room_bytes) { room_bytes <= old @max_bytes }
+  claim before Table.grow(_, _, room_bytes) { (old self).can_set_aside(room_bytes) }
   claim before Table.copy_to_room(table, room_bytes) {
-    room_bytes <= old @max_bytes and 4 * table.bytes() <= old @max_bytes
+    (old self).can_set_aside(room_bytes) and (old self).can_move_from(table.bytes())
   }
 
   claim never panics
