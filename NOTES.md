@@ -25,12 +25,16 @@
     their old values, and its new keys have the other set's.
 13. Adding a set returns how many keys the set gained.
 14. A set that's added to another is left as it was.
+15. A set fills to the count that it promised, and then refuses cleanly, wherever there's memory for
+    its limit.
 
 ## Other rules
 - A table is full when nine slots in ten are taken, except that one with a slot for every possible
   key fills completely.
 - The limit covers the moment of growing. It doesn't count the set's own record of about 100 bytes,
   rounding to ordinary pages, or huge pages that the set shares with the program's other data.
+- For rule 15, it's enough that a task may use the limit plus 1%, or plus 1 MB if that's more. A limit
+  above what the task or the machine has needn't work, even while the set is small.
 - Rules 4 and 7 don't cover the copy that Stet's runtime makes of a set that passes to or from a
   shared value. README.md's warning is enough for that.
 - Inserting a key again keeps its first value. `put` replaces it.

@@ -518,13 +518,16 @@ fn ExactSet.room_for(self, table_bytes: Int) -> Int {
   max(table_bytes, min(large_list_bytes, @largest.bytes()))
 }
 
-// Making a list longer can mean holding two copies of it for a moment. So before a table is large
-// enough for that to pass its limit, it sets aside all the room that it will ever need. The system
+// A table that moves is in two lists for a moment, and a task is charged for both. So while its
+// list is under 1% of its limit, it sets aside all the room that it will ever need. The system
 // gives that room no real memory until it's written.
 fn should_set_aside_all(table_bytes: Int, max_bytes: Size) -> Bool {
-  // The allocator keeps about 2 MB of outgrown lists, which matters under a low limit. A high limit
-  // waits for as long as it can, since it may be more than the machine is able to set aside.
-  table_bytes >= max_bytes / if max_bytes <= 1 << 28 { 1024 } else { 4 }
+  // A very high limit waits for as long as it can, since it may be more than the machine is able to
+  // set aside.
+  if max_bytes / 128 > large_list_bytes { return table_bytes >= max_bytes / 128 }
+
+  // The allocator keeps about 2 MB of outgrown lists, which matters under a low limit.
+  table_bytes >= max_bytes / 1024 or table_bytes > small_table_bytes
 }
 
 // Removes a key and returns its value, or returns none if the set didn't have it. The room is free

@@ -397,11 +397,13 @@ test "a walk keeps its place when a set is added" {
 
 // Setting aside the whole of such a limit too soon once ended the program for lack of memory.
 test should_set_aside_all {
-  600_000_000, 64_000_000_000    => false
-  16_000_000_000, 64_000_000_000 => true
-  1 << 40, 1 << 56               => false
-  1000, 1_000_000                => true
-  1000, 100_000_000              => false
+  400_000_000, 64_000_000_000 => false
+  600_000_000, 64_000_000_000 => true
+  1 << 40, 1 << 56            => false
+  1000, 1_000_000             => true
+  1000, 100_000_000           => false
+  250_000, 1_000_000_000      => false
+  300_000, 1_000_000_000      => true
 }
 
 // The plain version is a Map. Only the number of keys that fit is taken from the real set.
