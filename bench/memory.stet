@@ -45,7 +45,9 @@ fn grow(edit set: ExactSet, way: Way, source: ExactSet) {
   }
 }
 
-fn main() -> u8 {
+fn main() -> u8 { measure() }
+
+pub fn measure() -> u8 {
   args = Env.args()
   [limit, key_width, value_width, way_name, ..] = args else return usage()
   max_bytes = Size.of(limit.to_int() else -1) else return usage()
