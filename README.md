@@ -206,8 +206,8 @@ Only tested:
   test/copy_memory.sh does for copies of every size of table. The margin is for rounding, and for small
   outgrown tables that the allocator keeps for reuse. Other systems haven't been measured.
 
-  Those programs don't use `tasks`. In one that does, each set can pass its limit by about 1 MB, which
-  is a known bug (REVIEWS.md).
+  A program that uses `tasks` has another allocator, and so does a development build.
+  test/memory_with_tasks.sh holds those to the same margin, for limits of 1 MB to 1.1 GB.
 
   In a program with 100 MB of other data, a table with a limit under 4.2 MB shares the allocator's
   huge pages with that data, so the process can rise by about 4 MB more than that limit.

@@ -506,10 +506,10 @@ pub fn ExactSet.reserve(edit self, count: Int) fails Refusal {
   @table.grow(larger, room_bytes)
 }
 
-// The allocator may keep an outgrown list of up to 4 MB, which would count against the limit. So a
+// The allocator may keep an outgrown list of up to 32 MB, which would count against the limit. So a
 // table is only left in such a list while it's small.
 const small_table_bytes = 1 << 18
-const large_list_bytes = 1 << 23
+const large_list_bytes = 1 << 26
 
 // How much memory to set aside for a table of this size, counting the table.
 fn ExactSet.room_for(self, table_bytes: Int) -> Int {

@@ -12,10 +12,32 @@ pub fn Table.copy_to_room(self, room_bytes: Int) -> Table {
   claim identical(result, self)
   claim never panics
 
-  var words = List<u64>()
-  words.reserve_exact(room_bytes / 8)
+  var words = empty_list(room_bytes)
   words.extend(@words)
   Table { layout: @layout, size: @size, words, model: @model }
+}
+
+// Returns a list that takes no more real memory than `room_bytes` once it's full.
+//
+// In a program that uses tasks, and in a development build, the allocator rounds a list of up to
+// 32 MB up to one of a few sizes. If the list reaches halfway into its last huge page of 2 MB, it
+// gets all of that page. Each of these two steps prevents that, and does no harm in other programs.
+fn empty_list(room_bytes: Int) -> List<u64> {
+  claim result.size == 0
+
+  var words = List<u64>()
+  if 3 << 20 < room_bytes <= 9 << 20 {
+    // A list that's extended to such a size gets no huge pages.
+    words.reserve_exact((1 << 16) / 8)
+  } else if 9 << 20 < room_bytes <= 33 << 20 {
+    // This one stops short of halfway, so it ends in ordinary pages. It's freed without being
+    // written, and the allocator then hands out the same memory again.
+    var shorter = List<u64>()
+    shorter.reserve_exact((room_bytes - (1 << 20)) / 8)
+  }
+
+  words.reserve_exact(room_bytes / 8)
+  words
 }
 
 // Changes to a larger layout. `room_bytes` is how much memory to set aside, counting the table.

@@ -30,7 +30,7 @@ while [ $bytes -lt 500000000 ]; do
   bytes=$((bytes * 5 / 3))
 done
 
-# Above 2^28 it's the table's size that says when to set room aside, and above 2^30 the limit again.
+# Above 2^28, it's the table's own size that says when to set room aside.
 for bytes in 5000000 100000000 268435456 268435457 300000000 1100000000; do
   "$folder/memory" $bytes 64 2 reserve
 done
