@@ -714,3 +714,76 @@ test "a full table of any size can grow straight to any larger one" {
     pair.compare_all()
   }
 }
+
+type Way = by_listing | by_walk
+
+fn ExactSet.first_keys(self, way: Way, count: Int) -> List<u64> {
+  var keys = List<u64>(), listing = @keys(), walk = @walk()
+  for _ in 0..count {
+    key = if way is :by_listing { listing.next() } else { walk.step(self)?.key }
+    keys.push(key else panic("it ended early"))
+  }
+
+  keys
+}
+
+test "the same calls give the same order, and a copy starts with its original's" {
+  var sets: List<ExactSet> = [numbered(64, 2, 1000), numbered(64, 2, 1000)]
+  for edit set in sets {
+    for key in 0..100 { set.remove(u64(key)) }
+  }
+
+  sets.push(sets[0].clone())
+  way = each(Way.all)
+  order = sets[0].first_keys(way, 900)
+  expect order.sorted() == keys_below(1000)[100..]
+  for set in sets { expect set.first_keys(way, 900) == order }
+}
+
+// So dropping the first keys thins out a crowd, and can't build one up. Each set here differs from
+// the last by one key, as it might between two listings.
+test "each key is among the first as often as any other, however they're crowded" {
+  way = each(Way.all)
+  crowd = each(Crowd.all)
+  (size, count) = each((40, 1), (200, 4), (400, 100))
+  var set = ExactSet(64), times_first = Map<u64, Int>(), rng = random.new(1)
+  while set.size() < size {
+    key = (if set.size() % 2 == 0 { crowd } else { Crowd.anywhere }).key(64, edit rng)
+    set.insert(key)
+    times_first[key] = 0
+  }
+
+  for _ in 0..100 * size / count {
+    extra = rng.next()
+    set.insert(extra)
+    for key in set.first_keys(way, count) {
+      if key != extra { times_first.increment(key) }
+    }
+
+    set.remove(extra)
+  }
+
+  // The mean is nearly 100, and by chance the deviation would be 10.
+  expect times_first.all((_, times) => 50 <= times <= 150)
+}
+
+// So they don't pile up in a set that gathers them, which may have any size.
+test "the first keys of many sets are spread evenly, at every scale" {
+  way = each(Way.all)
+  (size, room) = each((2, 0), (12, 0), (50, 0), (100, 0), (20, 1000))
+  var hashes = List<u64>()
+  for n in 0..1600 {
+    var set = ExactSet(40)
+    set.reserve(room)
+    for key in size * n..size * (n + 1) { set.insert(u64(key)) }
+    hashes.push(scramble.scramble(set.first_keys(way, 1)[0], 40))
+  }
+
+  for shift in 24..=38 by 2 {
+    var counts = [0; 4]
+    for hash in hashes { counts[Int((hash >> shift) & 3)] += 1 }
+
+    // The mean is 400, and by chance the deviation would be 17.
+    expect counts.all(count => 325 <= count <= 475)
+  }
+}
