@@ -27,6 +27,8 @@
 14. A set that's added to another is left as it was.
 15. A set fills to the count that it promised, and then refuses cleanly, wherever there's memory for
     its limit.
+16. Keeping or dropping the first keys of a listing or a walk doesn't make inserts and lookups slower
+    and slower, if the walked table doesn't grow meanwhile.
 
 ## Other rules
 - A table is full when nine slots in ten are taken, except that one with a slot for every possible
@@ -42,6 +44,8 @@
 - A full set still accepts `insert` and `put` for a key that it has.
 - The same calls always give the same listing order. That order is spread over the table, so copying
   one set into another takes linear time.
+- Adding or removing a key changes where later listings and walks start, and any key is about as likely
+  as another to come early. Changing a value doesn't. A copy starts with its original's orders.
 - A step never changes the set. A key that's added or removed during a walk may be given or not, and a
   walk that has ended stays ended.
 - A walk for one value gives only keys that have it when they're given, and misses none that has it

@@ -46,6 +46,9 @@ pub unique type ExactSet {
   max_bytes: Size,
   // Whether the table will move to a new list when it sets all its room aside.
   is_yet_to_move: Bool,
+  // The sum of its scrambled keys. That chooses where a listing or a walk starts, so sets with
+  // different keys start in unrelated places.
+  seed: u64,
 }
   // It's in both lists for a moment, so it has to be well within the limit until then.
   claim if @is_yet_to_move { @can_move_from(@table.bytes()) }
@@ -164,7 +167,7 @@ pub fn ExactSet.new(
   first = largest.step_for(0)
   proof more_blocks_cost_more(first, largest)
   is_yet_to_move = not should_set_aside_all(first.bytes(), max_bytes)
-  ExactSet { table: Table(first), largest, max_bytes, is_yet_to_move }
+  ExactSet { table: Table(first), largest, max_bytes, is_yet_to_move, seed: 0 }
 }
 
 // Makes a second set with the same keys, values, widths and layout, and a limit of its own that's
@@ -175,6 +178,7 @@ pub fn ExactSet.clone(self) -> ExactSet {
   claim identical(result.table, @table)
     and result.largest == @largest
     and result.max_bytes == @max_bytes
+    and result.seed == @seed
   claim before Table.copy_to_room(_, room_bytes) {
     @bytes() <= room_bytes and @can_set_aside(room_bytes)
   }
@@ -191,7 +195,7 @@ pub fn ExactSet.clone(self) -> ExactSet {
   is_small = @bytes() <= min(small_table_bytes, @max_bytes / 16)
   table = @table.copy_to_room(if is_small { @bytes() } else { @room_for(@bytes()) })
   is_yet_to_move = is_small or not should_set_aside_all(@bytes(), @max_bytes)
-  ExactSet { table, largest: @largest, max_bytes: @max_bytes, is_yet_to_move }
+  ExactSet { table, largest: @largest, max_bytes: @max_bytes, is_yet_to_move, seed: @seed }
 }
 
 // How many keys the set has.
@@ -332,6 +336,7 @@ inline fn ExactSet.add(edit self, key: u64, value: u64) -> Int? fails Refusal {
     @table.insert(proof_only(key), address, place, value)
   }
 
+  @seed +%= scramble.scramble(key, 64)
   none
 }
 
@@ -541,7 +546,9 @@ pub fn ExactSet.remove(edit self, key: u64) -> ignorable u64? {
 
   proof wide_keys_are_absent(@table, key)
   if key > mask(@table.layout.key_bits) { return none }
-  @table.remove(proof_only(key), @address_of(key))
+  value = try @table.remove(proof_only(key), @address_of(key))
+  @seed -%= scramble.scramble(key, 64)
+  value
 }
 
 // Removes every key that has this value, and returns how many went.
@@ -585,7 +592,7 @@ pub fn ExactSet.entries(self) -> Entries {
   claim every key: u64 { result.to_come(key) == @value_of(key) }
   claim never allocates
 
-  @table.entries()
+  @table.entries(@seed)
 }
 
 pub type Keys { entries: Entries }
@@ -649,7 +656,7 @@ pub fn ExactSet.walk(self, value: u64? = none) -> Walk {
   claim terminates
   claim never allocates
 
-  Walk { cursor: @table.cursor(value) }
+  Walk { cursor: @table.cursor(value, @seed) }
 }
 
 // Returns the next key and its value, or none if the walk has ended. A key that stays in the set is

@@ -2,11 +2,12 @@ import random
 
 // A set has no `==`, so this compares every field. A test, unlike a program, may `copy` a set.
 fn ExactSet.is_same_as(self, other: ExactSet) -> Bool {
-  ExactSet { table, largest, max_bytes, is_yet_to_move } = other
+  ExactSet { table, largest, max_bytes, is_yet_to_move, seed } = other
   @table == table
     and @largest == largest
     and @max_bytes == max_bytes
     and @is_yet_to_move == is_yet_to_move
+    and @seed == seed
 }
 
 test "a key is found with its first value, until put replaces it" {

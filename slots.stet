@@ -13,6 +13,7 @@
 // can only be the first of its run, and that has its start bit set.
 
 part growth
+part starting
 part walking
 part proofs/cells
 part proofs/search
@@ -579,8 +580,12 @@ pub data Entry { key: u64, value: u64 }
 // The blocks aren't taken in order. If they were, a caller that copied the keys to a smaller table
 // would pile them all up at its start, and take quadratic time. Reversing the bits of a counter
 // spreads every part of the listing evenly over the hashes.
+//
+// It starts at any entry. After the last block it wraps around, and goes on up to that entry.
 pub type Entries {
   table: read Table,
+  first_slot: Int = 0,
+  has_wrapped: Bool = false,
   counter: Int = 0,
   // The homes in the current block that are still to come.
   homes: u64 = 0,
@@ -602,11 +607,17 @@ pub spec fn Entries.to_come(self, key: u64) -> u64? {
   }
 }
 
-pub fn Table.entries(self) -> Entries {
+pub fn Table.entries(self, seed: u64) -> Entries {
   proved require @is_valid()
   claim every key: u64 { result.to_come(key) == @value_of(key) }
 
-  entries = Entries { table: self }
+  if @size == 0 { return Entries { table: self, has_wrapped: true } }
+  slot = @choose_slot(seed)
+  home = @address_in(slot).home
+  is_in_run = not @is_start(slot)
+  homes = @words[(@homes() >> 6) + (home >> 6)] & ~mask((home & 63) + Int(is_in_run))
+  counter = reversed(home >> 6, u64(@layout.blocks - 1).bit_width()) + 1
+  entries = Entries { table: self, first_slot: slot, counter, homes, home, slot, is_in_run }
   proof all_are_pending(entries)
   entries
 }
@@ -632,12 +643,14 @@ pub Entries is Iterator {
         proof has_later_home(self)
         slot = next_set(@table.words, @table.starts() + slot) - @table.starts()
         proof finds_next_run(self, slot)
-      } else if @enter_next_block() {
+      } else if @enter_next_block() or @wrap_around() {
         slot = @slot
       } else {
         return none
       }
     }
+
+    if slot == @first_slot and @has_wrapped { return none }
 
     spec ready = self
     if not @is_in_run {
@@ -692,6 +705,14 @@ fn Entries.enter_next_block(edit self) -> Bool {
 
   proof turns_are_counted(@table)
   false
+}
+
+// Goes from the last block back to the first that has any runs, unless it has done so already.
+fn Entries.wrap_around(edit self) -> Bool {
+  if @has_wrapped { return false }
+  @has_wrapped = true
+  @counter = 0
+  @enter_next_block()
 }
 
 // Reverses the order of a number's lowest bits.

@@ -7,6 +7,9 @@
 // It cuts the hashes into equal *spans*, each about a block of the table that it starts on. Within
 // a span they rise, as a table's entries do. The spans take turns as a listing's blocks do, and for
 // the same reason: otherwise a caller's changes would all crowd into one part of a table.
+//
+// It starts at any entry, and wraps around after the last span. So the span that it starts in has
+// a second turn at the end, for the hashes below that entry's.
 
 part of slots
 
@@ -17,18 +20,25 @@ pub type Cursor {
   // The value that an entry needs in order to be given, if any.
   pub readonly wanted: u64?,
   span_bits: SpanBits,
-  // How many spans are behind it, and how many hashes of the next one.
-  turn: Size = 0,
-  passed: u64 = 0,
+  // Where it started.
+  first_turn: Size,
+  first_offset: u64,
+  // The turn that it's at, and how many hashes of that span are behind it.
+  turn: Size,
+  passed: u64,
 }
+  claim @first_turn < 1 << @span_bits and @first_offset <= mask(64 - @span_bits)
+  claim @turn > @first_turn or (@turn == @first_turn and @passed >= @first_offset)
+
+inline fn Cursor.last_turn(self) -> Int { @first_turn + (1 << @span_bits) }
 
 pub spec fn Cursor.has_passed(self, key: u64, key_bits: KeyBits) -> Bool {
   hash = key_hash(key, key_bits)
-  turn = span_turn(hash, @span_bits)
+  turn = @turn_of(hash)
   turn < @turn or (turn == @turn and span_offset(hash, @span_bits) < @passed)
 }
 
-pub spec fn Cursor.has_ended(self) -> Bool { @turn >= 1 << @span_bits }
+pub spec fn Cursor.has_ended(self) -> Bool { @turn > @last_turn() }
 
 // Says that a key is there, and has the value that's wanted if there is one.
 pub spec fn is_wanted(value: u64?, wanted: u64?) -> Bool {
@@ -40,14 +50,17 @@ pub spec fn Cursor.can_give(self, table: Table, key: u64) -> Bool {
   is_wanted(table.value_of(key), @wanted) and not @has_passed(key, table.layout.key_bits)
 }
 
-pub fn Table.cursor(self, wanted: u64?) -> Cursor {
+pub fn Table.cursor(self, wanted: u64?, seed: u64) -> Cursor {
+  proved require @is_valid()
   claim result.wanted == wanted and not result.has_ended()
   claim every key: u64 { not result.has_passed(key, @layout.key_bits) }
   claim never panics
 
   span_bits = max(u64(@layout.blocks - 1).bit_width(), 1)
-  prove every hash: u64 { span_turn(hash, span_bits) >= 0 }
-  Cursor { wanted, span_bits }
+  hash = if @size == 0 { 0 } else { @layout.join(@address_in(@choose_slot(seed))) }
+  turn = reversed(Int(hash >> (64 - span_bits)), span_bits)
+  passed = hash & mask(64 - span_bits)
+  Cursor { wanted, span_bits, first_turn: turn, first_offset: passed, turn, passed }
 }
 
 // Moves past the next entry that's wanted, and returns it.
@@ -75,19 +88,19 @@ pub fn Cursor.step(edit self, table: Table) -> Entry? {
   claim never panics
 
   spec before = self
-  last_offset = mask(64 - @span_bits)
-  while @turn < 1 << @span_bits {
+  while @turn <= @last_turn() {
     invariant @turn > before.turn or self == before
     invariant every key: u64 {
       if before.can_give(table, key) { @can_give(table, key) }
     }
 
-    decreases (1 << @span_bits) - @turn
+    decreases @last_turn() - @turn
 
     first = u64(reversed(@turn, @span_bits)) <<% (64 - @span_bits)
+    end = if @turn == @last_turn() { @first_offset } else { mask(64 - @span_bits) + 1 }
     proof turn_has_span(@turn, @span_bits, first)
-    if @passed <= last_offset
-        and table.first_between(first + @passed, first + last_offset, @wanted) is some(found) {
+    if @passed < end
+        and table.first_between(first + @passed, first + (end - 1), @wanted) is some(found) {
       @passed = found.hash - first + 1
       return found.entry
     }
@@ -96,9 +109,7 @@ pub fn Cursor.step(edit self, table: Table) -> Entry? {
     @passed = 0
   }
 
-  prove every hash: u64 { span_turn(hash, @span_bits) < @turn } by {
-    hash_has_turn(@span_bits, hash)
-  }
+  prove every hash: u64 { @turn_of(hash) < @turn } by { hash_has_turn(@span_bits, hash) }
 
   none
 }

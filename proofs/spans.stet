@@ -14,6 +14,14 @@ spec fn span_offset(hash: u64, span_bits: SpanBits) -> u64 {
   hash & mask(64 - span_bits)
 }
 
+// A hash that comes before a cursor's start has its turn after the cursor has wrapped around.
+spec fn Cursor.turn_of(self, hash: u64) -> Int {
+  turn = span_turn(hash, @span_bits)
+  is_before_start =
+    turn < @first_turn or (turn == @first_turn and span_offset(hash, @span_bits) < @first_offset)
+  if is_before_start { turn + (1 << @span_bits) } else { turn }
+}
+
 // Says that `hash` has this turn just if it's in the span that begins at `first`.
 spec fn has_turn_in_span(hash: u64, turn: Int, span_bits: SpanBits, first: u64) -> Bool {
   if first <= hash <= first + mask(64 - span_bits) {
