@@ -20,6 +20,7 @@ part proofs/search
 part proofs/insertion
 part proofs/removal
 part proofs/packing
+part proofs/starts
 part proofs/listing
 part proofs/spans
 

@@ -20,14 +20,24 @@ fn Table.choose_slot(self, seed: u64) -> Int {
 
   var slot = 0
   for probe in 0..start_probes {
-    slot = @layout.split(scramble.scramble(seed +% u64(probe), 64)).home
+    invariant 0 <= slot < @layout.slots()
+
+    hash = scramble.scramble(seed +% u64(probe), 64)
+    proof homes_keep_order(@layout, hash, hash)
+    slot = @layout.split(hash).home
+    proof table_slot_facts(self, slot)
+    proof slot_facts(@model, slot)
     if not @is_vacant(slot) { return slot }
   }
 
   // So few slots are taken that the next run will do. The row of homes stops this search at the
   // latest.
+  proof has_start_and_home(self)
   slot = next_set(@words, @starts() + slot) - @starts()
-  if slot < @layout.slots() { slot } else { next_set(@words, @starts()) - @starts() }
+  if slot >= @layout.slots() { slot = next_set(@words, @starts()) - @starts() }
+  proof table_slot_facts(self, slot)
+  proof slot_facts(@model, slot)
+  slot
 }
 
 // Returns the address of the entry in a slot, by pairing starts with homes from its cluster's end.
@@ -36,15 +46,23 @@ fn Table.address_in(self, slot: Int) -> Address {
   claim @model.has_at(result, @model.rank(slot))
   claim never panics
 
+  proof table_slot_facts(self, slot)
+  proof slot_facts(@model, slot)
   remainder = @remainder(slot)
   if @layout.has_slot_for_every_key() { return Address { home: slot, remainder } }
 
   var start = @cluster_end(slot).0, home = start
+  proof cluster_is_balanced(self, start)
   while start > slot {
+    invariant @is_pairing(slot, start, home)
     decreases start
 
+    spec last_start = start
+    spec last_home = home
+    proof has_run_below(self, slot, start, home)
     start = previous_set(@words, @starts() + start) - @starts()
     home = previous_set(@words, @homes() + home) - @homes()
+    proof pairing_goes_on(self, slot, last_start, last_home, start, home)
   }
 
   Address { home, remainder }

@@ -57,7 +57,16 @@ pub fn Table.cursor(self, wanted: u64?, seed: u64) -> Cursor {
   claim never panics
 
   span_bits = max(u64(@layout.blocks - 1).bit_width(), 1)
-  hash = if @size == 0 { 0 } else { @layout.join(@address_in(@choose_slot(seed))) }
+  var hash: u64 = 0
+  if @size > 0 {
+    slot = @choose_slot(seed)
+    address = @address_in(slot)
+    proof item_has_hash(self, @model.rank(slot))
+    hash = @layout.join(address)
+  }
+
+  proof reversing_twice(Int(hash >> (64 - span_bits)), span_bits)
+  prove every other: u64 { span_turn(other, span_bits) >= 0 } by { hash_has_turn(span_bits, other) }
   turn = reversed(Int(hash >> (64 - span_bits)), span_bits)
   passed = hash & mask(64 - span_bits)
   Cursor { wanted, span_bits, first_turn: turn, first_offset: passed, turn, passed }
@@ -96,9 +105,10 @@ pub fn Cursor.step(edit self, table: Table) -> Entry? {
 
     decreases @last_turn() - @turn
 
-    first = u64(reversed(@turn, @span_bits)) <<% (64 - @span_bits)
+    own_turn = if @turn < 1 << @span_bits { @turn } else { @turn - (1 << @span_bits) }
+    first = u64(reversed(own_turn, @span_bits)) <<% (64 - @span_bits)
     end = if @turn == @last_turn() { @first_offset } else { mask(64 - @span_bits) + 1 }
-    proof turn_has_span(@turn, @span_bits, first)
+    proof turn_has_span(own_turn, @span_bits, first)
     if @passed < end
         and table.first_between(first + @passed, first + (end - 1), @wanted) is some(found) {
       @passed = found.hash - first + 1

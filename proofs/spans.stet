@@ -56,6 +56,10 @@ proof fn turn_has_span(turn: Int, span_bits: SpanBits, first: u64) {
     span_is_range(span, span_bits, first, 0)
   }
 
+  claim every hash: u64 { 0 <= span_turn(hash, span_bits) < 1 << span_bits } by {
+    hash_has_turn(span_bits, hash)
+  }
+
   claim every hash: u64 { has_turn_in_span(hash, turn, span_bits, first) } by {
     span_is_range(span, span_bits, first, hash)
     hash_has_turn(span_bits, hash)
