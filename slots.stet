@@ -596,12 +596,13 @@ pub type Entries {
   is_in_run: Bool = false,
 }
   claim @table.is_valid() and is_cursor(@table, @counter, @homes, @home, @slot, @is_in_run)
+  claim @stays_within_one_lap()
 
 // The value that the listing has yet to give for a key, if any.
 pub spec fn Entries.to_come(self, key: u64) -> u64? {
   opaque
   items = @table.model.items
-  if any i in 0..items.size { items[i].key == key and @is_pending(i) } {
+  if any i in 0..items.size { items[i].key == key and @is_owed(i) } {
     @table.value_of(key)
   } else {
     none
@@ -618,8 +619,9 @@ pub fn Table.entries(self, seed: u64) -> Entries {
   is_in_run = not @is_start(slot)
   homes = @words[(@homes() >> 6) + (home >> 6)] & ~mask((home & 63) + Int(is_in_run))
   counter = reversed(home >> 6, u64(@layout.blocks - 1).bit_width()) + 1
+  proof starts_at_entry(self, slot, counter, homes, home, is_in_run)
   entries = Entries { table: self, first_slot: slot, counter, homes, home, slot, is_in_run }
-  proof all_are_pending(entries)
+  proof all_are_owed(entries)
   entries
 }
 
@@ -651,6 +653,7 @@ pub Entries is Iterator {
       }
     }
 
+    proof next_comes_first(self, slot)
     if slot == @first_slot and @has_wrapped { return none }
 
     spec ready = self
@@ -672,6 +675,7 @@ pub Entries is Iterator {
 fn Entries.enter_next_block(edit self) -> Bool {
   proved require not @is_in_run and @homes == 0
   claim identical(@table, old @table) and @has_same_pending(old self)
+  claim result or (not @is_in_run and @homes == 0)
   claim if result {
     @is_next_slot(@slot)
   } else {
@@ -684,8 +688,11 @@ fn Entries.enter_next_block(edit self) -> Bool {
   blocks = @table.layout.blocks
   counter_bits = u64(blocks - 1).bit_width()
   while @counter < 1 << counter_bits {
-    invariant @homes == 0 and not @is_in_run and @counter >= 0 and identical(@table, before.table)
-    invariant every i in 0..@table.size { before.is_pending(i) == (@table.turn_of(i) >= @counter) }
+    invariant @homes == 0
+      and not @is_in_run
+      and @counter >= before.counter
+      and identical(@table, before.table)
+    invariant every i in 0..@table.size { not before.counter <= @table.turn_of(i) < @counter }
 
     block = reversed(@counter, counter_bits)
     proof mirrored_is_reversed(@counter, counter_bits)
@@ -700,6 +707,7 @@ fn Entries.enter_next_block(edit self) -> Bool {
       place = @table.run_of(@home + @homes.trailing_zeros())
       @slot = place.slot
       proof enters_block(@table, block, @homes, place)
+      prove @has_same_pending(before)
       return true
     }
   }
@@ -710,7 +718,19 @@ fn Entries.enter_next_block(edit self) -> Bool {
 
 // Goes from the last block back to the first that has any runs, unless it has done so already.
 fn Entries.wrap_around(edit self) -> Bool {
+  proved require not @is_in_run and @homes == 0 and every i in 0..@table.size { not @is_pending(i) }
+  claim identical(@table, old @table)
+  claim every i in 0..@table.size { @is_owed(i) == (old self).is_owed(i) }
+  claim if result {
+    @is_next_slot(@slot)
+  } else {
+    every i in 0..@table.size { not @is_owed(i) }
+  }
+
+  claim never panics
+
   if @has_wrapped { return false }
+  proof turns_are_counted(@table)
   @has_wrapped = true
   @counter = 0
   @enter_next_block()

@@ -1,4 +1,5 @@
-// Why a listing gives each item once. Each block has one turn, and its items come in order.
+// Why a listing gives each item once. Each block has one turn, and its items come in order. A
+// listing makes one lap of that order, from its first entry and back to it.
 
 part of slots
 
@@ -58,6 +59,38 @@ spec fn Entries.is_pending(self, index: Int) -> Bool {
     or ((@is_in_run or @homes != 0)
       and index >= model.rank(@slot)
       and model.home(index) / 64 == @home / 64)
+}
+
+spec fn Table.comes_before(self, index: Int, other: Int) -> Bool {
+  @turn_of(index) < @turn_of(other) or (@turn_of(index) == @turn_of(other) and index < other)
+}
+
+spec fn Entries.first_index(self) -> Int { @table.model.rank(@first_slot) }
+
+// Says that the listing has yet to give the item at `index`.
+spec fn Entries.is_owed(self, index: Int) -> Bool {
+  is_before_first = @table.comes_before(index, @first_index())
+  if @has_wrapped {
+    @is_pending(index) and is_before_first
+  } else {
+    @is_pending(index) or is_before_first
+  }
+}
+
+// Says that a listing is at or after its first entry until it wraps around, and then never passes
+// it.
+spec fn Entries.stays_within_one_lap(self) -> Bool {
+  @table.size == 0
+    or (0 <= @first_slot < @table.layout.slots()
+      and @table.model.is_taken(@first_slot)
+      and 0 <= @first_index() < @table.size
+      and if @has_wrapped {
+        @is_pending(@first_index())
+      } else {
+        every i in 0..@table.size {
+          not (@is_pending(i) and @table.comes_before(i, @first_index()))
+        }
+      })
 }
 
 spec fn Entries.has_same_pending(self, other: Entries) -> Bool {
@@ -186,6 +219,26 @@ proof fn finds_next_run(entries: Entries, slot: Int) {
   if model.rank(slot) > index { homes_grow(model, index, model.rank(slot) - 1) }
 }
 
+// The next item is the earliest that's pending, and it's the listing's first only if its slot is.
+proof fn next_comes_first(entries: Entries, slot: Int) {
+  spec table = entries.table
+  spec index = table.model.rank(slot)
+
+  require entries.is_next_slot(slot)
+
+  claim 0 <= index < table.size
+    and 0 <= entries.first_index() < table.size
+    and entries.is_pending(index)
+  claim every i in 0..table.size { not (entries.is_pending(i) and table.comes_before(i, index)) }
+  claim (index == entries.first_index()) == (slot == entries.first_slot)
+
+  slot_facts(table.model, slot)
+  slot_facts(table.model, entries.first_slot)
+  if slot < entries.first_slot { ranks_grow(table.model, slot + 1, entries.first_slot) }
+  if slot > entries.first_slot { ranks_grow(table.model, entries.first_slot + 1, slot) }
+  prove table.model.home(index) / 64 == entries.home / 64
+}
+
 proof fn cursor_moves_on(ready: Entries, slot: Int, homes: u64, home: Int, is_in_run: Bool) {
   spec table = ready.table
   spec model = table.model
@@ -228,8 +281,8 @@ proof fn gives_one_entry(before: Entries, ready: Entries, after: Entries, slot: 
     identical(after.table, table),
     ready.is_next_slot(slot),
     0 <= index < items.size
-  require before.is_pending(index)
-  require every i in 0..items.size { after.is_pending(i) == (before.is_pending(i) and i != index) }
+  require before.is_owed(index)
+  require every i in 0..items.size { after.is_owed(i) == (before.is_owed(i) and i != index) }
 
   spec item = items[index]
   claim table.layout.can_join(item.address)
@@ -247,11 +300,45 @@ proof fn gives_one_entry(before: Entries, ready: Entries, after: Entries, slot: 
   value_is_items(items, index)
 }
 
-proof fn all_are_pending(entries: Entries) {
-  require entries.counter == 0
-  claim every key: u64 { entries.to_come(key) == entries.table.value_of(key) }
+proof fn starts_at_entry(
+  table: Table,
+  slot: Int,
+  counter: Int,
+  homes: u64,
+  home: Int,
+  is_in_run: Bool,
+) {
+  spec model = table.model
+  spec index = model.rank(slot)
+  spec block = home / 64
 
-  turns_are_counted(entries.table)
+  require table.is_valid(), 0 <= slot < model.slots(), model.is_taken(slot)
+  require home == model.home(index),
+    0 <= home < model.slots(),
+    is_in_run == not table.cell(slot).is_start
+  require homes == table.words[table.homes_at() / 64 + block] & ~mask(home % 64 + Int(is_in_run))
+  require counter == reversed(block, table.counter_bits()) + 1
+
+  claim is_cursor(table, counter, homes, home, slot, is_in_run) and (is_in_run or homes != 0)
+  claim table.turn_of(index) == counter - 1
+  claim every i in 0..table.size {
+    (table.turn_of(i) == counter - 1) == (model.home(i) / 64 == block)
+  }
+
+  table_slot_facts(table, slot)
+  slot_facts(model, slot)
+  block_has_homes(table, block)
+  no_home_between(model, index)
+  prove table.has_homes_above(homes, block, model.home(index - 1))
+  prove is_in_run or has_bit(homes, home % 64)
+  mirrored_is_reversed(block, table.counter_bits())
+  mirroring_twice(block, table.counter_bits())
+  block_has_turn(table, counter - 1)
+}
+
+proof fn all_are_owed(entries: Entries) {
+  require every i in 0..entries.table.size { entries.is_owed(i) }
+  claim every key: u64 { entries.to_come(key) == entries.table.value_of(key) }
 }
 
 pub proof fn counts_keys(table: Table, keys: [u64]) {
