@@ -36,7 +36,6 @@ fn Table.choose_slot(self, seed: u64) -> Int {
   slot = next_set(@words, @starts() + slot) - @starts()
   if slot >= @layout.slots() { slot = next_set(@words, @starts()) - @starts() }
   proof table_slot_facts(self, slot)
-  proof slot_facts(@model, slot)
   slot
 }
 
@@ -46,7 +45,6 @@ fn Table.address_in(self, slot: Int) -> Address {
   claim @model.has_at(result, @model.rank(slot))
   claim never panics
 
-  proof table_slot_facts(self, slot)
   proof slot_facts(@model, slot)
   remainder = @remainder(slot)
   if @layout.has_slot_for_every_key() { return Address { home: slot, remainder } }
@@ -54,6 +52,7 @@ fn Table.address_in(self, slot: Int) -> Address {
   var start = @cluster_end(slot).0, home = start
   proof cluster_is_balanced(self, start)
   while start > slot {
+    // Each pass goes back one run in both rows.
     invariant @is_pairing(slot, start, home)
     decreases start
 

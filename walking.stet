@@ -66,7 +66,7 @@ pub fn Table.cursor(self, wanted: u64?, seed: u64) -> Cursor {
   }
 
   proof reversing_twice(Int(hash >> (64 - span_bits)), span_bits)
-  prove every other: u64 { span_turn(other, span_bits) >= 0 } by { hash_has_turn(span_bits, other) }
+  prove every other: u64 { span_turn(other, span_bits) >= 0 }
   turn = reversed(Int(hash >> (64 - span_bits)), span_bits)
   passed = hash & mask(64 - span_bits)
   Cursor { wanted, span_bits, first_turn: turn, first_offset: passed, turn, passed }

@@ -232,11 +232,8 @@ proof fn next_comes_first(entries: Entries, slot: Int) {
   claim every i in 0..table.size { not (entries.is_pending(i) and table.comes_before(i, index)) }
   claim (index == entries.first_index()) == (slot == entries.first_slot)
 
-  slot_facts(table.model, slot)
-  slot_facts(table.model, entries.first_slot)
   if slot < entries.first_slot { ranks_grow(table.model, slot + 1, entries.first_slot) }
   if slot > entries.first_slot { ranks_grow(table.model, entries.first_slot + 1, slot) }
-  prove table.model.home(index) / 64 == entries.home / 64
 }
 
 proof fn cursor_moves_on(ready: Entries, slot: Int, homes: u64, home: Int, is_in_run: Bool) {

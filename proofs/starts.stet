@@ -9,16 +9,12 @@ proof fn has_start_and_home(table: Table) {
 
   spec model = table.model
   homes_grow(model, 0, model.items.size - 1)
-  table_slot_facts(table, model.home(0))
-  prove bit(table.words, table.homes_at() + model.home(0))
   if every slot in 0..model.slots() { not model.cell(slot).is_start } {
     same_run(model, 0, model.slots())
   }
 
   prove every slot in 0..model.slots() {
     model.cell(slot).is_start == bit(table.words, table.starts_at() + slot)
-  } by {
-    table_slot_facts(table, slot)
   }
 }
 
@@ -40,7 +36,6 @@ proof fn has_run_below(table: Table, slot: Int, start: Int, home: Int) {
 
   has_start_below(table, start)
   slot_facts(model, start - 1)
-  table_slot_facts(table, run_home)
 }
 
 proof fn pairing_goes_on(
@@ -67,13 +62,8 @@ proof fn pairing_goes_on(
   has_run_below(table, slot, last_start, last_home)
   no_home_between(model, index)
   table_slot_facts(table, home)
-  prove home == model.home(index - 1)
 
   spec low = max(start + 1, 0)
-  prove every other in low..last_start { not model.cell(other).is_start } by {
-    table_slot_facts(table, other)
-  }
-
   run_has_start(model, low, last_start)
   spec own = max(start, slot)
   same_run(model, own + 1, last_start)
