@@ -1,5 +1,7 @@
 // Times programs that keep or drop the first keys of a listing or a walk, against ones that choose
 // as many keys in another way. They'd take quadratic time if those keys always had similar hashes.
+//
+// The two sides of each comparison take short turns, so that a busy machine slows both alike.
 import exactset { ExactSet }
 
 type Way = by_walk | by_listing
@@ -22,96 +24,124 @@ fn first_keys(set: ExactSet, way: Way, count: Int) -> List<u64> {
   keys
 }
 
-fn every_other_key(set: ExactSet) -> List<u64> {
-  keys = first_keys(set, :by_walk, set.size())
-  List.filled_by(keys.size / 2, n => keys[2 * n])
+// Which of a set's keys to keep or drop.
+type Choice = first(Way, Int) | after_first(Way, Int) | every_other | lowest(Int)
+
+fn Choice.keys(self, set: ExactSet) -> List<u64> {
+  match self {
+    :first(way, count) => first_keys(set, way, count)
+    :after_first(way, count) => copy first_keys(set, way, set.size())[count..]
+    :every_other => {
+      keys = first_keys(set, :by_walk, set.size())
+      List.filled_by(keys.size / 2, n => keys[2 * n])
+    }
+    :lowest(count) => copy set.keys().list().sorted()[..count]
+  }
 }
 
-// Passes 5 million keys through a set that holds 141,120, and returns the time for each million.
-fn pass_through(final_size: Int, to_drop: fn(ExactSet) -> List<u64>) -> List<Duration> {
-  var set = ExactSet(64, 2, 1_000_000), times = List<Duration>()
-  for million in 0..5 {
-    start = Clock.monotonic()
-    for key in 1_000_000 * million..1_000_000 * (million + 1) {
-      if set.size() == set.max_keys() {
-        for dropped in to_drop(set) { set.remove(dropped) }
-      }
+// Passes counting numbers through a set, and drops some whenever it's full.
+type Stream { set: ExactSet, to_drop: Choice, next: u64 = 0 }
 
-      set.insert(u64(key))
+fn Stream.new(to_drop: Choice, max_bytes: Size = 1_000_000) -> Stream {
+  Stream { set: ExactSet(64, 2, max_bytes), to_drop }
+}
+
+fn Stream.pass(edit self, count: Int) {
+  for _ in 0..count {
+    if @set.size() == @set.max_keys() {
+      for key in @to_drop.keys(@set) { @set.remove(key) }
     }
 
-    times.push(Clock.monotonic() - start)
+    @set.insert(@next)
+    @next += 1
   }
-
-  if set.size() != final_size { panic("the set has the wrong size") }
-  times
 }
 
-// Makes sets of `size` keys, has `keep` put `kept` of each into a main set, and returns the time.
-fn gather<E>(
-  sets: Int,
-  size: Int,
-  kept: Int,
-  keep: fn(edit ExactSet, ExactSet) fails E,
-) -> Duration {
-  start = Clock.monotonic()
-  var all = ExactSet(64, 2)
-  for n in 0..sets {
+// Makes sets of counting numbers, and keeps some keys of each in a main set.
+type Gatherer { all: ExactSet, size: Int, to_keep: Choice, adds_sets: Bool, next: u64 = 0 }
+
+fn Gatherer.new(size: Int, to_keep: Choice, adds_sets: Bool = false) -> Gatherer {
+  Gatherer { all: ExactSet(64, 2), size, to_keep, adds_sets }
+}
+
+fn Gatherer.gather(edit self, sets: Int) {
+  for _ in 0..sets {
     var side = ExactSet(64, 2)
-    for key in size * n..size * (n + 1) { side.insert(u64(key)) }
-    keep(edit all, side)
+    for _ in 0..@size {
+      side.insert(@next)
+      @next += 1
+    }
+
+    if @adds_sets {
+      var kept = ExactSet(64, 2)
+      for key in @to_keep.keys(side) { kept.insert(key) }
+      @all.insert_all(kept)
+    } else {
+      for key in @to_keep.keys(side) { @all.insert(key) }
+    }
+  }
+}
+
+const turns = 100
+
+// Panics if `work` takes over `factor` times as long as `baseline`, over all their turns.
+fn compare<E>(name: Str, factor: Int, work: fn() fails E, baseline: fn() fails E) {
+  var time = 0s, baseline_time = 0s
+  for _ in 0..turns {
+    start = Clock.monotonic()
+    work()
+    middle = Clock.monotonic()
+    baseline()
+    time += middle - start
+    baseline_time += Clock.monotonic() - middle
   }
 
-  if all.size() != sets * kept { panic("the main set has the wrong size") }
-  Clock.monotonic() - start
+  Console.print("{name}: {time.ms()} ms, against {baseline_time.ms()} ms")
+  if time > baseline_time * factor { panic("that took too long") }
 }
 
-fn insert_each(edit set: ExactSet, keys: [u64]) {
-  for key in keys { set.insert(key) }
+fn check_size(set: ExactSet, size: Int) {
+  if set.size() != size { panic("a set has the wrong size") }
 }
 
-fn keep_lowest(edit all: ExactSet, side: ExactSet, count: Int) {
-  insert_each(edit all, side.keys().list().sorted()[..count])
+// Passes 5 million keys through a set that holds 141,120.
+fn check_drops_quickly(to_drop: Choice) {
+  var stream = Stream(to_drop), quick = Stream(:every_other)
+  count = 5_000_000 / turns
+  compare("drop {to_drop}", 3, () => stream.pass(count), () => quick.pass(count))
+  check_size(stream.set, 131_360)
 }
 
-fn total(times: [Duration]) -> Duration { Duration.from_ms(times.sum(time => time.ms())) }
-
-fn compare(name: Str, time: Duration, baseline: Duration, factor: Int) {
-  Console.print("{name}: {time.ms()} ms, against {baseline.ms()} ms")
-  if time > baseline * factor { panic("that took too long") }
+// Compares the fifth `count` keys with the second, and returns the set after them.
+fn check_drops_steadily(to_drop: Choice, max_bytes: Size, count: Int) -> ExactSet {
+  var late = Stream(to_drop, max_bytes)
+  late.pass(count)
+  var early = Stream { set: late.set.clone(), to_drop, next: late.next }
+  late.pass(3 * count)
+  name = "drop {to_drop}, late and early"
+  compare(name, 2, () => late.pass(count / turns), () => early.pass(count / turns))
+  late.set
 }
 
-fn time_dropping() {
-  quick = total(pass_through(131_360, set => every_other_key(set)))
-  for way in Way.all {
-    times = pass_through(131_360, set => first_keys(set, way, 70_560))
-    compare("drop the first half {way.name}", total(times), quick, 3)
-  }
-
-  times = pass_through(131_360, set => first_keys(set, :by_walk, 14_112))
-  compare("drop the first tenth, in the fifth million and the second", times[4], times[1], 2)
-}
-
-fn time_keeping() {
-  quick = gather(2000, 1000, 100, (edit all, side) => keep_lowest(edit all, side, 100))
-  for way in Way.all {
-    time = gather(2000, 1000, 100, (edit all, side) => {
-      insert_each(edit all, first_keys(side, way, 100))
-    })
-
-    compare("keep the first 100 {way.name}", time, quick, 3)
-  }
-
-  time = gather(2000, 1000, 100, (edit all, side) => {
-    var kept = ExactSet(64, 2)
-    insert_each(edit kept, first_keys(side, :by_listing, 100))
-    all.insert_all(kept)
-  })
-
-  compare("keep the first 100 by adding a set of them", time, quick, 3)
+fn check_keeps_quickly(way: Way, sets: Int, size: Int, kept: Int, adds_sets: Bool = false) {
+  var gatherer = Gatherer(size, :first(way, kept), adds_sets), quick = Gatherer(size, :lowest(kept))
+  name = "keep {kept} of {size} {way}{if adds_sets { ", by adding sets" } else { "" }}"
+  compare(name, 3, () => gatherer.gather(sets / turns), () => quick.gather(sets / turns))
+  check_size(gatherer.all, sets * kept)
 }
 
 fn main() {
-  time_dropping()
-  time_keeping()
+  check_size(check_drops_steadily(:first(:by_walk, 14_112), 1_000_000, 1_000_000), 131_360)
+  check_keeps_quickly(:by_listing, 2000, 1000, 100, adds_sets: true)
+  for way in Way.all {
+    check_drops_quickly(:first(way, 70_560))
+    check_keeps_quickly(way, 2000, 1000, 100)
+
+    // It's the same for any number of first keys, and for keeping them in their own set.
+    _ = check_drops_steadily(:first(way, 1), 100_000, 500_000)
+    _ = check_drops_steadily(:first(way, 300), 100_000, 150_000)
+    _ = check_drops_steadily(:after_first(way, 7000), 100_000, 500_000)
+    check_keeps_quickly(way, 100_000, 50, 1)
+    check_keeps_quickly(way, 400_000, 5, 2)
+  }
 }
