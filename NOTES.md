@@ -1,9 +1,7 @@
 # Notes
 
 ## Open questions about the spec
-- When only some of another set's keys fit, should adding it keep those? It's taken not to, since a
-  refusal changes nothing (rule 5). So the call can be refused as full while the set still has room
-  for some of the keys.
+None.
 
 ## Rules that must always hold
 1. The set says that it has a key exactly when I put that key in and haven't taken it out.
@@ -34,7 +32,9 @@
 - A table is full when nine slots in ten are taken, except that one with a slot for every possible
   key fills completely.
 - The limit covers the moment of growing. It doesn't count the set's own record of about 100 bytes,
-  rounding to ordinary pages, or huge pages that the set shares with the program's other data.
+  rounding to ordinary pages, small outgrown tables that the allocator keeps for reuse, or huge pages
+  that the set shares with the program's other data. It's the same with tasks and in a development
+  build.
 - For rule 15, it's enough that a task may use the limit plus 1%, or plus 1 MB if that's more. A limit
   above what the task or the machine has needn't work, even while the set is small.
 - Rules 4 and 7 don't cover the copy that Stet's runtime makes of a set that passes to or from a
@@ -44,8 +44,8 @@
 - A full set still accepts `insert` and `put` for a key that it has.
 - The same calls always give the same listing order. That order is spread over the table, so copying
   one set into another takes linear time.
-- Adding or removing a key changes where later listings and walks start, and any key is about as likely
-  as another to come early. Changing a value doesn't. A copy starts with its original's orders.
+- Adding or removing a key may change where later listings and walks start, but changing a value
+  doesn't. A copy starts with its original's orders.
 - A step never changes the set. A key that's added or removed during a walk may be given or not, and a
   walk that has ended stays ended.
 - A walk for one value gives only keys that have it when they're given, and misses none that has it

@@ -51,7 +51,7 @@ fn main() {
 | `walk.step(set)` | Returns the walk's next key and value, or none once it has ended. |
 | `size()`, `max_keys()`, `bytes()` | The keys that it has, the most that its limit allows, and the memory that its table takes now. |
 | `reserve(count)` | Grows the table now, to hold `count` keys. |
-| `clone()` | Makes a copy, with the same widths, limit, keys, values, `bytes()` and listing order. |
+| `clone()` | Makes a copy, with the same widths, limit, keys, values, `bytes()` and order of listings and walks. |
 | `prefetch(key)` | Starts to load the memory for a key that you'll use soon. |
 
 Keys and values are `u64`s. `insert`, `put` and `insert_all` fail with a `Refusal`, which is `:full`,
@@ -65,6 +65,11 @@ no other memory. Its time is in proportion to the other set's table, plus any gr
 The table starts small, and doubles in place whenever nine slots in ten are taken. Its last step takes
 it to the largest layout within `max_bytes`. It never shrinks. Choose a limit that the machine really
 has, since running out of real memory ends the program.
+
+A set asks for all of its room while its table is still small, so **a task may be charged the whole
+limit early.** Let the task use the limit plus 1%, or plus 1 MB if that's more. That room takes real
+memory a page at a time, and a page can be 2 MB. So many small sets with high limits can take several
+times the `bytes()` that they report. A set with no limit asks only for its table.
 
 `clone()` is how to copy a set. You can move a set, lend it, return it, and keep it in a
 record or a list and change it there. But a program that would need a second table doesn't build, as
@@ -84,11 +89,13 @@ leave it there.
 The scramble isn't secret. Someone who chooses keys to collide can make a set slow, and its walks,
 `remove_by_value` and `insert_all` too, though its answers stay right and it holds just as many.
 
+A program that forbids panics has to say `must only panic explicitly` in order to be released. A
+release rejects this package's guards under `must not panic`.
+
 ## Changing a set as you go through it
 
-A set can't be changed while it's listed, and removing `keys().first()` again and again takes
-quadratic time. Use a walk instead. Between its steps you may make any call on the set, so one set is
-all that a search needs:
+A set can't be changed while it's listed, so use a walk instead. Between its steps you may make any
+call on the set, so one set is all that a search needs:
 
 ```stet
 import puzzles/exactset { ExactSet }
@@ -126,8 +133,13 @@ fn main() {
 
 A whole walk takes time in proportion to the table's size, however few keys match, and so does
 `remove_by_value`. Neither takes any more memory. A walk's order is spread over the table that it
-started on, which keeps your own calls fast. If that table then grows many times over, they may slow
-down, so `reserve` first if you expect it to.
+started on, which keeps your own calls fast. If that table then grows many times over, they can take
+minutes, so `reserve` first if you expect it to.
+
+A listing or a walk starts at a key that depends on all the keys in the set, and any key is about as
+likely as another to come early. So you can keep or drop the first keys again and again, at a steady
+rate. To make room in a full set, drop a large share at once. Dropping the first half takes under twice
+as long as dropping every other key, a tenth about six times, and a few hundred keys about 25 times.
 
 ## The demo
 
@@ -183,7 +195,8 @@ These are proved of the real code, down to its bits, for every width, limit and 
 - **`reserve` makes the room.** It fails only for more than `max_keys()`, and then changes nothing.
   Otherwise the set holds that many in all without a refusal, and without growing.
 - **The table fits in `max_bytes`** after every call, and so does the room that growth or `clone`
-  plans to set aside. What the program really takes is only tested (see below).
+  plans to set aside. That room is either the largest table's, or at most 1% of the limit or 1 MB,
+  whichever is more. What the program really takes, or a task is charged, is only tested (see below).
 - **The limit isn't wasted.** No other size of this table that fits the limit would hold more keys. A
   slot has only the part of a key that its position doesn't imply, the value and two bits.
 - **No call panics or runs forever.** That's claimed of making a set, `clone`, `insert`, `put`,
@@ -201,20 +214,23 @@ nothing about speed.
 
 Only tested:
 - **That real memory stays within the limit while the table grows.** That depends on the allocator.
-  On Linux, test/memory.sh grows sets to limits of 1 to 460 MB, and fails if the process's peak rises
-  by 0.5 MB more than the limit. It does the same beside 100 MB of other data, and
+  On Linux, test/memory.sh grows sets to limits of 1 MB to 1.1 GB, and fails if the process's peak
+  rises by 0.5 MB more than the limit. It does the same beside 100 MB of other data, and
   test/copy_memory.sh does for copies of every size of table. The margin is for rounding, and for small
   outgrown tables that the allocator keeps for reuse. Other systems haven't been measured.
 
   A program that uses `tasks` has another allocator, and so does a development build.
-  test/memory_with_tasks.sh holds those to the same margin, for limits of 1 MB to 1.1 GB.
+  test/memory_with_tasks.sh holds those to the same margin. Keeping it there relies on how that
+  allocator reuses memory, which Stet doesn't promise.
 
   In a program with 100 MB of other data, a table with a limit under 4.2 MB shares the allocator's
   huge pages with that data, so the process can rise by about 4 MB more than that limit.
+- That a set reaches its limit in a task that may use 1% or 1 MB more. test/in_task.sh tries limits of
+  1,000 bytes to 1 GB.
 - That `bytes()` reports the table's size, and that `max_keys()` is nine slots in ten.
 - That the scramble spreads keys evenly, and that the orders of a listing and a walk are spread over
-  the table. That isn't so of a small set's first few keys, and gathering those from thousands of sets
-  takes quadratic time, which is a known bug (REVIEWS.md).
+  the table, favor no key, and are the same after the same calls. test/first_keys.sh times programs that
+  keep or drop the first keys.
 - That walks and `remove_by_value` are fast. test/walks.sh times them on large sets.
 - That `insert_all` ends with the very size of table that its inserts would, takes no other memory and
   is fast. test/memory.sh measures it, and test/insert_all.sh times it.
