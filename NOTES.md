@@ -1,7 +1,12 @@
 # Notes
 
 ## Open questions about the spec
-None.
+- Is keeping the limit with tasks worth its cost to other programs? For about half of the limits from
+  10 to 34 MB, the only cure found makes a large program without tasks put its later sets among its
+  other data, where they share huge pages. Ten sets of 20 MB, filled one after another, are then 3.6 MB
+  over in all. Without the cure they aren't over at all, but with tasks they're 10 MB over. It's taken
+  to be worth it, since the limit doesn't count shared pages. If not, remove `shorter` from `empty_list`
+  in growth.stet, and allow each such set 1.1 MB more with tasks.
 
 ## Rules that must always hold
 1. The set says that it has a key exactly when I put that key in and haven't taken it out.

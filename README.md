@@ -225,6 +225,8 @@ Only tested:
 
   In a program with 100 MB of other data, a table with a limit under 4.2 MB shares the allocator's
   huge pages with that data, so the process can rise by about 4 MB more than that limit.
+  Without `tasks`, so can the later sets of a program that already holds over 32 MB, if their limits are
+  from 10 to 34 MB. That's about 4 MB in all, and not for each set.
 - That a set reaches its limit in a task that may use 1% or 1 MB more. test/in_task.sh tries limits of
   1,000 bytes to 1 GB.
 - That `bytes()` reports the table's size, and that `max_keys()` is nine slots in ten.

@@ -17,23 +17,29 @@ pub fn Table.copy_to_room(self, room_bytes: Int) -> Table {
   Table { layout: @layout, size: @size, words, model: @model }
 }
 
-// Returns a list that takes no more real memory than `room_bytes` once it's full.
+const huge_page_bytes = 1 << 21
+
+// Returns an empty list that has `room_bytes` in all.
 //
 // In a program that uses tasks, and in a development build, the allocator rounds a list of up to
-// 32 MB up to one of a few sizes. If the list reaches halfway into its last huge page of 2 MB, it
-// gets all of that page. Each of these two steps prevents that, and does no harm in other programs.
+// 32 MB up to one of a few sizes. If the list reaches halfway into its last huge page, it gets all
+// of that page. Each of these two steps prevents that.
 fn empty_list(room_bytes: Int) -> List<u64> {
   claim result.size == 0
 
   var words = List<u64>()
-  if 3 << 20 < room_bytes <= 9 << 20 {
+  is_past_halfway = room_bytes % huge_page_bytes > huge_page_bytes / 2
+  if is_past_halfway and 3 << 20 < room_bytes <= 10 << 20 {
     // A list that's extended to such a size gets no huge pages.
     words.reserve_exact((1 << 16) / 8)
-  } else if 9 << 20 < room_bytes <= 33 << 20 {
+  } else if is_past_halfway and 10 << 20 < room_bytes <= 32 << 20 {
     // This one stops short of halfway, so it ends in ordinary pages. It's freed without being
     // written, and the allocator then hands out the same memory again.
+    //
+    // It's only made where it's needed. Once the allocator of other programs has freed a list, it
+    // puts lists of that size among the program's other data, where they can share huge pages.
     var shorter = List<u64>()
-    shorter.reserve_exact((room_bytes - (1 << 20)) / 8)
+    shorter.reserve_exact((room_bytes - huge_page_bytes / 2) / 8)
   }
 
   words.reserve_exact(room_bytes / 8)

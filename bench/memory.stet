@@ -61,6 +61,9 @@ pub fn measure() -> u8 {
   other_bytes = Env.get("OTHER_BYTES")?.to_int() else 0
   other = List.filled(other_bytes, u8(1))
 
+  // This allows for huge pages that a table shares with that data, which its limit doesn't count.
+  shared_bytes = Env.get("SHARED_BYTES")?.to_int() else 0
+
   // The set that's to be added takes all its memory before the measuring starts.
   var source = ExactSet(key_bits, value_bits, max_bytes)
   if way is :insert_all {
@@ -106,7 +109,10 @@ pub fn measure() -> u8 {
   if original.size() > 0 and not original.has(0) { panic("the original changed") }
   if set.size() < source.size() { panic("some keys weren't added") }
   if peak < set.bytes() - slack_bytes { panic("the measurement missed some of the table") }
-  if peak > max_bytes + slack_bytes { panic("the set took more memory than its limit") }
+  if peak > max_bytes + slack_bytes + shared_bytes {
+    panic("the set took more memory than its limit")
+  }
+
   if way is :stay and peak > set.bytes() + slack_bytes { panic("the set took more than its table") }
   0
 }

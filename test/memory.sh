@@ -41,3 +41,9 @@ for bytes in 5000000 17000000 100000000 268435456 268435457 300000000; do
     OTHER_BYTES=100000000 "$folder/memory" $bytes 64 2 reserve $keys
   done
 done
+
+# With these limits, a program's second set can share huge pages with that data, as README.md says.
+for bytes in 11600000 14000000 16000000 18000000 20000000 22400000 24200000 26700000 32600000; do
+  OTHER_BYTES=100000000 "$folder/memory" $bytes 64 2 reserve
+  OTHER_BYTES=100000000 SHARED_BYTES=4000000 "$folder/memory" $bytes 64 2 reserve 50
+done
