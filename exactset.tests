@@ -189,6 +189,14 @@ test "a walk gives each entry once, and then stays ended" {
   expect walk.step(set) is none and walk.step(set) is none
 }
 
+test "a walk whose keys all go before its first step ends, and stays ended" {
+  var set = numbered(40, 4, 1000), walk = set.walk()
+  for key in keys_below(1000) { set.remove(key) }
+  expect walk.step(set) is none
+  set.insert(5)
+  expect walk.step(set) is none and sorted_keys(set.walked()) == [5] and set.bytes() == 8960
+}
+
 test "a walk for a value gives just the keys that have it" {
   set = numbered(40, 4, 1000)
   expect sorted_keys(set.walked(7)) == keys_below(63).map(n => 16 * n + 7)
@@ -305,6 +313,15 @@ test "removing by value takes just those keys, and frees their room" {
   expect sorted_keys(walk.finish(set)) == keys_below(576).filter(key => key % 16 != 5)
   for key in 1000..1036 { expect set.insert(u64(key)) }
   expect set.insert(1036) fails :full
+}
+
+test "removing by value tells the two largest values apart" {
+  var set = ExactSet(64, 64, 992)
+  most = u64.max_value()
+  for key in keys_below(57) { set.insert(key, most - key % 2) }
+  expect set.size() == set.max_keys()
+  expect set.remove_by_value(most) == 29 and set.size() == 28
+  expect sorted_keys(set.walked(most - 1)) == keys_below(28).map(n => 2 * n + 1)
 }
 
 test "removing by 0 empties a set that has no values" {
@@ -739,6 +756,25 @@ test "the same calls give the same order, and a copy starts with its original's"
   order = sets[0].first_keys(way, 900)
   expect order.sorted() == keys_below(1000)[100..]
   for set in sets { expect set.first_keys(way, 900) == order }
+}
+
+test "replacing every value leaves the order as it was" {
+  var set = numbered(40, 4, 1000)
+  way = each(Way.all)
+  order = set.first_keys(way, 1000)
+  for key in keys_below(1000) { set.put(key, 9) }
+  expect set.first_keys(way, 1000) == order
+}
+
+test "the only key of a large table is given once, wherever it is" {
+  var set = ExactSet(64, 2, 1_000_000)
+  set.reserve(141_120)
+  expect set.bytes() == 999_600
+  for key in keys_below(1000) {
+    set.insert(key)
+    expect set.keys().list() == [key] and sorted_keys(set.walked()) == [key]
+    set.remove(key)
+  }
 }
 
 // So dropping the first keys thins out a crowd, and can't build one up. Each set here differs from

@@ -3,6 +3,7 @@
 //
 // The two sides of each comparison take short turns, so that a busy machine slows both alike.
 import exactset { ExactSet }
+import ./timing
 
 type Way = by_walk | by_listing
 
@@ -130,7 +131,28 @@ fn check_keeps_quickly(way: Way, sets: Int, size: Int, kept: Int, adds_sets: Boo
   check_size(gatherer.all, sets * kept)
 }
 
+// Removes the first key of a new listing until there's none, and returns how many went.
+fn drain(edit set: ExactSet) -> Int {
+  var removals = 0
+  while set.keys().first() is some(key) {
+    set.remove(key)
+    removals += 1
+  }
+
+  removals
+}
+
+fn check_drains_quickly() {
+  var set = ExactSet(64, 2)
+  for key in 0..1_000_000 { set.insert(u64(key)) }
+  if set.bytes() != 12_320_768 { panic("the table has the wrong size") }
+  timing.time("drop the first key until none is left", 1_000_000, () => drain(edit set), limit: 10s)
+  check_size(set, 0)
+  if set.bytes() != 12_320_768 { panic("the table changed its size") }
+}
+
 fn main() {
+  check_drains_quickly()
   check_size(check_drops_steadily(:first(:by_walk, 14_112), 1_000_000, 1_000_000), 131_360)
   check_keeps_quickly(:by_listing, 2000, 1000, 100, adds_sets: true)
   for way in Way.all {
