@@ -3,6 +3,7 @@
 
 pub module
 
+import ./allocation { Plan, plan_for, plan_for_copy }
 import ./bit_array { mask }
 import ./layout {
   Address, key_comes_back, largest_within, Layout, more_blocks_cost_more, more_blocks_hold_more,
@@ -44,7 +45,7 @@ pub unique type ExactSet {
   // The layout that the table ends with, if it grows as far as `max_bytes` allows.
   largest: Layout,
   max_bytes: Size,
-  // Whether the table will move to a new list when it sets all its room aside.
+  // Whether the table has yet to move to its last list, as allocation.stet describes.
   is_yet_to_move: Bool,
   // The sum of its scrambled keys. That chooses where a listing or a walk starts, so sets with
   // different keys start in unrelated places.
@@ -66,9 +67,9 @@ spec fn ExactSet.can_move_from(self, list_bytes: Int) -> Bool {
   4 * list_bytes <= @max_bytes and list_bytes <= max(@max_bytes / 100, 1_000_000)
 }
 
-// Says that a list with this much room is the table's last, or is one that it can leave.
-spec fn ExactSet.can_set_aside(self, room_bytes: Int) -> Bool {
-  room_bytes <= @max_bytes and (room_bytes == @largest.bytes() or @can_move_from(room_bytes))
+// Says that a list of this size is the table's last, or is one that it can leave.
+spec fn ExactSet.can_set_aside(self, list_bytes: Int) -> Bool {
+  list_bytes <= @max_bytes and (list_bytes == @largest.bytes() or @can_move_from(list_bytes))
 }
 
 // The claims describe a set by this: a key's value, or none if the set doesn't have the key.
@@ -166,7 +167,7 @@ pub fn ExactSet.new(
   // The first table fits the limit, since it's no larger than the last.
   first = largest.step_for(0)
   proof more_blocks_cost_more(first, largest)
-  is_yet_to_move = not should_set_aside_all(first.bytes(), max_bytes)
+  Plan { is_yet_to_move, .. } = plan_for(first.bytes(), largest.bytes(), max_bytes)
   ExactSet { table: Table(first), largest, max_bytes, is_yet_to_move, seed: 0 }
 }
 
@@ -179,22 +180,19 @@ pub fn ExactSet.clone(self) -> ExactSet {
     and result.largest == @largest
     and result.max_bytes == @max_bytes
     and result.seed == @seed
-  claim before Table.copy_to_room(_, room_bytes) {
-    @bytes() <= room_bytes and @can_set_aside(room_bytes)
+  claim before Table.copy_to_list(_, list_bytes) {
+    @bytes() <= list_bytes and @can_set_aside(list_bytes)
   }
 
-  claim before Table.copy_to_room(_, room_bytes) {
-    if @bytes() <= 1 << 18 and 16 * @bytes() <= @max_bytes { room_bytes == @bytes() }
+  claim before Table.copy_to_list(_, list_bytes) {
+    if @bytes() <= 1 << 18 and 16 * @bytes() <= @max_bytes { list_bytes == @bytes() }
   }
 
   claim never panics
   claim terminates
 
-  // Room that's set aside can take a page of 2 MB at once. So the copy of a small table takes no
-  // more than that table, and waits until it grows.
-  is_small = @bytes() <= min(small_table_bytes, @max_bytes / 16)
-  table = @table.copy_to_room(if is_small { @bytes() } else { @room_for(@bytes()) })
-  is_yet_to_move = is_small or not should_set_aside_all(@bytes(), @max_bytes)
+  Plan { list_bytes, is_yet_to_move } = plan_for_copy(@bytes(), @largest.bytes(), @max_bytes)
+  table = @table.copy_to_list(list_bytes)
   ExactSet { table, largest: @largest, max_bytes: @max_bytes, is_yet_to_move, seed: @seed }
 }
 
@@ -485,9 +483,9 @@ pub fn ExactSet.reserve(edit self, count: Int) fails Refusal {
   claim if count > @max_keys() { fails :full } else { succeeds and @room() >= count }
   claim if fails or count <= old @room() { identical(self, old self) } else { @is_sized_for(count) }
   claim @size() == old @size() and every key: u64 { @value_of(key) == (old self).value_of(key) }
-  claim before Table.grow(_, _, room_bytes) { (old self).can_set_aside(room_bytes) }
-  claim before Table.copy_to_room(table, room_bytes) {
-    (old self).can_set_aside(room_bytes) and (old self).can_move_from(table.bytes())
+  claim before Table.grow(_, _, list_bytes) { (old self).can_set_aside(list_bytes) }
+  claim before Table.copy_to_list(table, list_bytes) {
+    (old self).can_set_aside(list_bytes) and (old self).can_move_from(table.bytes())
   }
 
   claim never panics
@@ -496,43 +494,16 @@ pub fn ExactSet.reserve(edit self, count: Int) fails Refusal {
   if count <= @table.layout.capacity() { return }
   if count > @max_keys() { fail :full }
   larger = @largest.step_for(count)
-  room_bytes = @room_for(larger.bytes())
-
-  // The allocator rounds a large list that it extends up to whole pages of 2 MB, which would pass
-  // the limit. It doesn't do that to a new list.
-  if @is_yet_to_move and should_set_aside_all(larger.bytes(), @max_bytes) {
-    @table = @table.copy_to_room(room_bytes)
+  plan = plan_for(larger.bytes(), @largest.bytes(), @max_bytes)
+  if @is_yet_to_move and not plan.is_yet_to_move {
+    @table = @table.copy_to_list(plan.list_bytes)
     @is_yet_to_move = false
   }
 
   proof more_blocks_cost_more(larger, @largest)
   proof if larger.blocks <= @table.layout.blocks { more_blocks_hold_more(larger, @table.layout) }
   proof more_blocks_cost_more(@table.layout, larger)
-  @table.grow(larger, room_bytes)
-}
-
-// The allocator may keep an outgrown list of up to 32 MB, which would count against the limit. So a
-// table is only left in such a list while it's small.
-const small_table_bytes = 1 << 18
-const large_list_bytes = 1 << 26
-
-// How much memory to set aside for a table of this size, counting the table.
-fn ExactSet.room_for(self, table_bytes: Int) -> Int {
-  if should_set_aside_all(table_bytes, @max_bytes) { return @largest.bytes() }
-  if table_bytes <= small_table_bytes or @max_bytes == Size.largest() { return table_bytes }
-  max(table_bytes, min(large_list_bytes, @largest.bytes()))
-}
-
-// A table that moves is in two lists for a moment, and a task is charged for both. So while its
-// list is under 1% of its limit, it sets aside all the room that it will ever need. The system
-// gives that room no real memory until it's written.
-fn should_set_aside_all(table_bytes: Int, max_bytes: Size) -> Bool {
-  // A very high limit waits for as long as it can, since it may be more than the machine is able to
-  // set aside.
-  if max_bytes / 128 > large_list_bytes { return table_bytes >= max_bytes / 128 }
-
-  // The allocator keeps about 2 MB of outgrown lists, which matters under a low limit.
-  table_bytes >= max_bytes / 1024 or table_bytes > small_table_bytes
+  @table.grow(larger, plan.list_bytes)
 }
 
 // Removes a key and returns its value, or returns none if the set didn't have it. The room is free

@@ -413,17 +413,6 @@ test "a walk keeps its place when a set is added" {
   expect keys[..50] == keys_below(50) and Set.of(keys).size == keys.size
 }
 
-// Setting aside the whole of such a limit too soon once ended the program for lack of memory.
-test should_set_aside_all {
-  400_000_000, 64_000_000_000 => false
-  600_000_000, 64_000_000_000 => true
-  1 << 40, 1 << 56            => false
-  1000, 1_000_000             => true
-  1000, 100_000_000           => false
-  250_000, 1_000_000_000      => false
-  300_000, 1_000_000_000      => true
-}
-
 // The plain version is a Map. Only the number of keys that fit is taken from the real set.
 type Pair { set: ExactSet, model: Map<u64, u64>, max_bytes: Size, max_keys: Int }
 

@@ -6,49 +6,20 @@
 
 part of slots
 
-// Returns a copy of the table, in a new list that has `room_bytes` in all.
-pub fn Table.copy_to_room(self, room_bytes: Int) -> Table {
-  require room_bytes >= 0
+// Returns a copy of the table, in a new list that has `list_bytes` in all.
+pub fn Table.copy_to_list(self, list_bytes: Int) -> Table {
+  require list_bytes >= 0
   claim identical(result, self)
   claim never panics
 
-  var words = empty_list(room_bytes)
+  var words = allocation.empty_list(list_bytes)
   words.extend(@words)
   Table { layout: @layout, size: @size, words, model: @model }
 }
 
-const huge_page_bytes = 1 << 21
-
-// Returns an empty list that has `room_bytes` in all.
-//
-// In a program that uses tasks, and in a development build, the allocator rounds a list of up to
-// 32 MB up to one of a few sizes. If the list reaches halfway into its last huge page, it gets all
-// of that page. Each of these two steps prevents that.
-fn empty_list(room_bytes: Int) -> List<u64> {
-  claim result.size == 0
-
-  var words = List<u64>()
-  is_past_halfway = room_bytes % huge_page_bytes > huge_page_bytes / 2
-  if is_past_halfway and 3 << 20 < room_bytes <= 10 << 20 {
-    // A list that's extended to such a size gets no huge pages.
-    words.reserve_exact((1 << 16) / 8)
-  } else if is_past_halfway and 10 << 20 < room_bytes <= 32 << 20 {
-    // This one stops short of halfway, so it ends in ordinary pages. It's freed without being
-    // written, and the allocator then hands out the same memory again.
-    //
-    // It's only made where it's needed. Once the allocator of other programs has freed a list, it
-    // puts lists of that size among the program's other data, where they can share huge pages.
-    var shorter = List<u64>()
-    shorter.reserve_exact((room_bytes - huge_page_bytes / 2) / 8)
-  }
-
-  words.reserve_exact(room_bytes / 8)
-  words
-}
-
-// Changes to a larger layout. `room_bytes` is how much memory to set aside, counting the table.
-pub fn Table.grow(edit self, larger: Layout, room_bytes: Int) {
-  require larger.blocks > @layout.blocks, @layout.bytes() <= larger.bytes() <= room_bytes
+// Changes to a larger layout. `list_bytes` is how much memory to set aside, counting the table.
+pub fn Table.grow(edit self, larger: Layout, list_bytes: Int) {
+  require larger.blocks > @layout.blocks, @layout.bytes() <= larger.bytes() <= list_bytes
 
   // The new homes are written while the old entries and starts are still being read.
   require larger.bytes() - 8 * larger.blocks >= @layout.bytes() - 8 * @layout.blocks
@@ -58,7 +29,7 @@ pub fn Table.grow(edit self, larger: Layout, room_bytes: Int) {
   claim never panics
 
   spec before = self
-  @words.reserve_exact(room_bytes / 8 - @words.size)
+  @words.reserve_exact(list_bytes / 8 - @words.size)
   @words.grow_to(larger.bytes() / 8, 0)
   proof longer_is_valid(before, self, larger)
   spec longer = self

@@ -24,6 +24,7 @@ part proofs/starts
 part proofs/listing
 part proofs/spans
 
+import ./allocation
 import ./bit_array {
   bit, can_read, clear, clear_field, field, field_fits, is_set, lowest_bit, mask, move, move_words,
   next_set, nth_set_before, one_more_bit, previous_set, rank, rank_grows, rank_in_word, rank_steps,
