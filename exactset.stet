@@ -47,8 +47,8 @@ pub unique type ExactSet {
   max_bytes: Size,
   // Whether the table has yet to move to its last list, as allocation.stet describes.
   is_yet_to_move: Bool,
-  // The sum of its scrambled keys. That chooses where a listing or a walk starts, so sets with
-  // different keys start in unrelated places.
+  // The sum of its scrambled keys. That chooses the origin of a listing or a walk, so sets with
+  // different keys begin in unrelated places.
   seed: u64,
 }
   // It's in both lists for a moment, so it has to be well within the limit until then.

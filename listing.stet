@@ -1,18 +1,13 @@
-// Goes through a table's entries, a block of homes at a time.
-//
-// The blocks aren't taken in order. If they were, a caller that copied the keys to a smaller table
-// would pile them all up at its start, and take quadratic time. Reversing the bits of a counter
-// spreads every part of the listing evenly over the hashes.
-//
-// It starts at any entry. After the last block it wraps around, and goes on up to that entry.
+// Goes through a table that doesn't change meanwhile. It makes a lap (see laps.stet), in which each
+// turn is for one block of homes.
 
 part of slots
 
 pub type Entries {
   table: read Table,
-  first_slot: Int = 0,
+  origin_slot: Int = 0,
   has_wrapped: Bool = false,
-  counter: Int = 0,
+  next_turn: Int = 0,
   // The homes in the current block that are still to come.
   homes: u64 = 0,
   home: Int = 0,
@@ -20,7 +15,7 @@ pub type Entries {
   slot: Int = 0,
   is_in_run: Bool = false,
 }
-  claim @table.is_valid() and is_cursor(@table, @counter, @homes, @home, @slot, @is_in_run)
+  claim @table.is_valid() and is_listing_place(@table, @next_turn, @homes, @home, @slot, @is_in_run)
   claim @stays_within_one_lap()
 
 // The value that the listing has yet to give for a key, if any.
@@ -39,13 +34,16 @@ pub fn Table.entries(self, seed: u64) -> Entries {
   claim every key: u64 { result.to_come(key) == @value_of(key) }
 
   if @size == 0 { return Entries { table: self, has_wrapped: true } }
-  slot = @choose_slot(seed)
+  slot = @choose_origin(seed)
   home = @address_in(slot).home
   is_in_run = not @is_start(slot)
+
+  // The block's homes below the origin's have to wait until the lap ends. `next` takes a home from
+  // here as it enters that home's run, so the origin's own is left out if its run is under way.
   homes = @words[(@homes() >> 6) + (home >> 6)] & ~mask((home & 63) + Int(is_in_run))
-  counter = reversed(home >> 6, u64(@layout.blocks - 1).bit_width()) + 1
-  proof starts_at_entry(self, slot, counter, homes, home, is_in_run)
-  entries = Entries { table: self, first_slot: slot, counter, homes, home, slot, is_in_run }
+  next_turn = reversed(home >> 6, @turn_bits()) + 1
+  proof listing_begins_at_origin(self, slot, next_turn, homes, home, is_in_run)
+  entries = Entries { table: self, origin_slot: slot, next_turn, homes, home, slot, is_in_run }
   proof all_are_owed(entries)
   entries
 }
@@ -79,7 +77,7 @@ pub Entries is Iterator {
     }
 
     proof next_comes_first(self, slot)
-    if slot == @first_slot and @has_wrapped { return none }
+    if slot == @origin_slot and @has_wrapped { return none }
 
     spec ready = self
     if not @is_in_run {
@@ -89,7 +87,7 @@ pub Entries is Iterator {
 
     @slot = slot + 1
     @is_in_run = @table.continues_run(@slot)
-    proof cursor_moves_on(ready, slot, @homes, @home, @is_in_run)
+    proof listing_moves_on(ready, slot, @homes, @home, @is_in_run)
     proof gives_one_entry(before, ready, self, slot)
     key = @table.layout.key_at(Address { home: @home, remainder: @table.remainder(slot) })
     Entry { key, value: @table.value(slot) }
@@ -111,18 +109,18 @@ fn Entries.enter_next_block(edit self) -> Bool {
 
   spec before = self
   blocks = @table.layout.blocks
-  counter_bits = u64(blocks - 1).bit_width()
-  while @counter < 1 << counter_bits {
+  turn_bits = @table.turn_bits()
+  while @next_turn < 1 << turn_bits {
     invariant @homes == 0
       and not @is_in_run
-      and @counter >= before.counter
+      and @next_turn >= before.next_turn
       and identical(@table, before.table)
-    invariant every i in 0..@table.size { not before.counter <= @table.turn_of(i) < @counter }
+    invariant every i in 0..@table.size { not before.next_turn <= @table.turn_of(i) < @next_turn }
 
-    block = reversed(@counter, counter_bits)
-    proof mirrored_is_reversed(@counter, counter_bits)
-    proof block_has_turn(@table, @counter)
-    @counter += 1
+    block = reversed(@next_turn, turn_bits)
+    proof mirrored_is_reversed(@next_turn, turn_bits)
+    proof block_has_turn(@table, @next_turn)
+    @next_turn += 1
     if block >= blocks { continue }
     @homes = @table.words[(@table.homes() >> 6) + block]
     proof block_has_homes(@table, block)
@@ -157,6 +155,6 @@ fn Entries.wrap_around(edit self) -> Bool {
   if @has_wrapped { return false }
   proof turns_are_counted(@table)
   @has_wrapped = true
-  @counter = 0
+  @next_turn = 0
   @enter_next_block()
 }

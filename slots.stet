@@ -13,15 +13,15 @@
 // can only be the first of its run, and that has its start bit set.
 
 part growth
+part laps
 part listing
-part starting
 part walking
 part proofs/cells
 part proofs/search
 part proofs/insertion
 part proofs/removal
 part proofs/packing
-part proofs/starts
+part proofs/laps
 part proofs/listing
 part proofs/spans
 
@@ -217,6 +217,10 @@ inline fn Table.set_entry(edit self, slot: Int, remainder: u64, value: u64, is_s
 }
 
 inline fn Table.is_vacant(self, slot: Int) -> Bool { not @is_start(slot) and @remainder(slot) == 0 }
+
+inline fn Table.continues_run(self, slot: Int) -> Bool {
+  slot < @layout.slots() and not @is_start(slot) and @remainder(slot) != 0
+}
 
 // Starts to load what a search from `home` will probably read. Otherwise it would wait for memory
 // once for each row, and again for each cache line of entries that it passes.
@@ -574,18 +578,4 @@ inline fn Table.move_entries(edit self, source: Int, target: Int, count: Int) {
     entries_were_moved(before, halfway, source, target, count)
     entries_are_untouched(halfway, self)
   }
-}
-
-pub data Entry { key: u64, value: u64 }
-
-// Reverses the order of a number's lowest bits.
-inline fn reversed(n: Int, bits: Int) -> Int {
-  proved require n >= 0 and 0 <= bits < 64
-  claim never panics
-
-  Int((u64(n).reverse_bits() >> 1) >> (63 - bits))
-}
-
-inline fn Table.continues_run(self, slot: Int) -> Bool {
-  slot < @layout.slots() and not @is_start(slot) and @remainder(slot) != 0
 }

@@ -1,41 +1,38 @@
 // Goes through a table that may change between steps.
 //
 // An entry's slot changes as others come and go, and as the table grows, but its hash never does.
-// So a walk fixes an order of all the hashes when it starts, and only remembers how far it has
-// come.
+// So a walk fixes a lap of all the hashes when it begins (see laps.stet), and only remembers how
+// far it has come.
 //
-// It cuts the hashes into equal *spans*, each about a block of the table that it starts on. Within
-// a span they rise, as a table's entries do. The spans take turns as a listing's blocks do, and for
-// the same reason: otherwise a caller's changes would all crowd into one part of a table.
-//
-// It starts at any entry, and wraps around after the last span. So the span that it starts in has
-// a second turn at the end, for the hashes below that entry's.
+// Each turn is for one *span* of hashes, which is about a block of the table that the walk begins
+// on. The origin's span has a second turn at the end, for the hashes below the origin's.
 
 part of slots
 
-// How many of a hash's top bits say which span it's in.
-type SpanBits = Int where 1 <= it <= 52
+// The width of a walk's turns. That many of a hash's top bits say which span it's in. There are at
+// least two spans, so that a span's size fits in a word.
+type TurnBits = Int where 1 <= it <= 52
 
 pub type Cursor {
   // The value that an entry needs in order to be given, if any.
   pub readonly wanted: u64?,
-  span_bits: SpanBits,
-  // Where it started.
-  first_turn: Size,
-  first_offset: u64,
+  turn_bits: TurnBits,
+  // The turn of the origin's span, and how far into that span the origin is.
+  origin_turn: Size,
+  origin_offset: u64,
   // The turn that it's at, and how many hashes of that span are behind it.
   turn: Size,
   passed: u64,
 }
-  claim @first_turn < 1 << @span_bits and @first_offset <= mask(64 - @span_bits)
-  claim @turn > @first_turn or (@turn == @first_turn and @passed >= @first_offset)
+  claim @origin_turn < 1 << @turn_bits and @origin_offset <= mask(64 - @turn_bits)
+  claim @turn > @origin_turn or (@turn == @origin_turn and @passed >= @origin_offset)
 
-inline fn Cursor.last_turn(self) -> Int { @first_turn + (1 << @span_bits) }
+inline fn Cursor.last_turn(self) -> Int { @origin_turn + (1 << @turn_bits) }
 
 pub spec fn Cursor.has_passed(self, key: u64, key_bits: KeyBits) -> Bool {
   hash = key_hash(key, key_bits)
   turn = @turn_of(hash)
-  turn < @turn or (turn == @turn and span_offset(hash, @span_bits) < @passed)
+  turn < @turn or (turn == @turn and span_offset(hash, @turn_bits) < @passed)
 }
 
 pub spec fn Cursor.has_ended(self) -> Bool { @turn > @last_turn() }
@@ -56,20 +53,20 @@ pub fn Table.cursor(self, wanted: u64?, seed: u64) -> Cursor {
   claim every key: u64 { not result.has_passed(key, @layout.key_bits) }
   claim never panics
 
-  span_bits = max(u64(@layout.blocks - 1).bit_width(), 1)
+  turn_bits = max(@turn_bits(), 1)
   var hash: u64 = 0
   if @size > 0 {
-    slot = @choose_slot(seed)
+    slot = @choose_origin(seed)
     address = @address_in(slot)
     proof item_has_hash(self, @model.rank(slot))
     hash = @layout.join(address)
   }
 
-  proof reversing_twice(Int(hash >> (64 - span_bits)), span_bits)
-  prove every other: u64 { span_turn(other, span_bits) >= 0 }
-  turn = reversed(Int(hash >> (64 - span_bits)), span_bits)
-  passed = hash & mask(64 - span_bits)
-  Cursor { wanted, span_bits, first_turn: turn, first_offset: passed, turn, passed }
+  proof reversing_twice(Int(hash >> (64 - turn_bits)), turn_bits)
+  prove every other: u64 { span_turn(other, turn_bits) >= 0 }
+  turn = reversed(Int(hash >> (64 - turn_bits)), turn_bits)
+  passed = hash & mask(64 - turn_bits)
+  Cursor { wanted, turn_bits, origin_turn: turn, origin_offset: passed, turn, passed }
 }
 
 // Moves past the next entry that's wanted, and returns it.
@@ -105,10 +102,10 @@ pub fn Cursor.step(edit self, table: Table) -> Entry? {
 
     decreases @last_turn() - @turn
 
-    own_turn = if @turn < 1 << @span_bits { @turn } else { @turn - (1 << @span_bits) }
-    first = u64(reversed(own_turn, @span_bits)) <<% (64 - @span_bits)
-    end = if @turn == @last_turn() { @first_offset } else { mask(64 - @span_bits) + 1 }
-    proof turn_has_span(own_turn, @span_bits, first)
+    own_turn = if @turn < 1 << @turn_bits { @turn } else { @turn - (1 << @turn_bits) }
+    first = u64(reversed(own_turn, @turn_bits)) <<% (64 - @turn_bits)
+    end = if @turn == @last_turn() { @origin_offset } else { mask(64 - @turn_bits) + 1 }
+    proof turn_has_span(own_turn, @turn_bits, first)
     if @passed < end
         and table.first_between(first + @passed, first + (end - 1), @wanted) is some(found) {
       @passed = found.hash - first + 1
@@ -119,7 +116,7 @@ pub fn Cursor.step(edit self, table: Table) -> Entry? {
     @passed = 0
   }
 
-  prove every hash: u64 { @turn_of(hash) < @turn } by { hash_has_turn(@span_bits, hash) }
+  prove every hash: u64 { @turn_of(hash) < @turn } by { hash_has_turn(@turn_bits, hash) }
 
   none
 }

@@ -1,20 +1,15 @@
 // Why a listing gives each item once. Each block has one turn, and its items come in order. A
-// listing makes one lap of that order, from its first entry and back to it.
+// listing makes one lap of that order, from its origin and back to it.
 
 part of slots
 
-spec fn Table.counter_bits(self) -> Int { u64(@layout.blocks - 1).bit_width() }
+// This is kept apart from `turn_bits`, so that a slip there can't change what's claimed.
+spec fn Table.spec_turn_bits(self) -> Int { u64(@layout.blocks - 1).bit_width() }
 
-// This is `reversed`, kept closed so that most proofs needn't look at its bits.
-spec fn mirrored(n: Int, bits: Int) -> Int {
-  opaque
-  if 0 <= bits <= 52 and 0 <= n < 1 << bits { reversed(n, bits) } else { 0 }
-}
-
-// The value of a listing's counter that leads to a block, and to an item's block.
+// The turn of a block, and of an item's block.
 spec fn Table.block_turn(self, block: Int) -> Int {
   opaque
-  if 0 <= block < @layout.blocks { mirrored(block, @counter_bits()) } else { 0 }
+  if 0 <= block < @layout.blocks { mirrored(block, @spec_turn_bits()) } else { 0 }
 }
 
 spec fn Table.turn_of(self, index: Int) -> Int { @block_turn(@model.home(index) / 64) }
@@ -27,9 +22,9 @@ spec fn Table.has_homes_above(self, homes: u64, block: Int, last: Int) -> Bool {
 }
 
 // Says what a listing's fields mean, while it's inside a block.
-spec fn is_cursor(
+spec fn is_listing_place(
   table: Table,
-  counter: Int,
+  next_turn: Int,
   homes: u64,
   home: Int,
   slot: Int,
@@ -38,11 +33,11 @@ spec fn is_cursor(
   model = table.model
   index = model.rank(slot)
   last = model.home(index - 1)
-  counter >= 0
+  next_turn >= 0
     and ((homes == 0 and not is_in_run)
       or (0 <= home < model.slots()
         and 0 <= slot <= model.slots()
-        and table.block_turn(home / 64) < counter
+        and table.block_turn(home / 64) < next_turn
         and table.has_homes_above(homes, home / 64, last)
         and 64 * (home / 64) <= model.home(index)
         and if is_in_run {
@@ -55,7 +50,7 @@ spec fn is_cursor(
 // Says that the item at `index` is in a later block, or is further on in this one.
 spec fn Entries.is_pending(self, index: Int) -> Bool {
   model = @table.model
-  @table.turn_of(index) >= @counter
+  @table.turn_of(index) >= @next_turn
     or ((@is_in_run or @homes != 0)
       and index >= model.rank(@slot)
       and model.home(index) / 64 == @home / 64)
@@ -65,30 +60,29 @@ spec fn Table.comes_before(self, index: Int, other: Int) -> Bool {
   @turn_of(index) < @turn_of(other) or (@turn_of(index) == @turn_of(other) and index < other)
 }
 
-spec fn Entries.first_index(self) -> Int { @table.model.rank(@first_slot) }
+spec fn Entries.origin_index(self) -> Int { @table.model.rank(@origin_slot) }
 
 // Says that the listing has yet to give the item at `index`.
 spec fn Entries.is_owed(self, index: Int) -> Bool {
-  is_before_first = @table.comes_before(index, @first_index())
+  is_before_origin = @table.comes_before(index, @origin_index())
   if @has_wrapped {
-    @is_pending(index) and is_before_first
+    @is_pending(index) and is_before_origin
   } else {
-    @is_pending(index) or is_before_first
+    @is_pending(index) or is_before_origin
   }
 }
 
-// Says that a listing is at or after its first entry until it wraps around, and then never passes
-// it.
+// Says that a listing is at or after its origin until it wraps around, and then never passes it.
 spec fn Entries.stays_within_one_lap(self) -> Bool {
   @table.size == 0
-    or (0 <= @first_slot < @table.layout.slots()
-      and @table.model.is_taken(@first_slot)
-      and 0 <= @first_index() < @table.size
+    or (0 <= @origin_slot < @table.layout.slots()
+      and @table.model.is_taken(@origin_slot)
+      and 0 <= @origin_index() < @table.size
       and if @has_wrapped {
-        @is_pending(@first_index())
+        @is_pending(@origin_index())
       } else {
         every i in 0..@table.size {
-          not (@is_pending(i) and @table.comes_before(i, @first_index()))
+          not (@is_pending(i) and @table.comes_before(i, @origin_index()))
         }
       })
 }
@@ -108,44 +102,24 @@ spec fn Entries.is_next_slot(self, slot: Int) -> Bool {
         and model.home(model.rank(slot)) == 64 * (@home / 64) + @homes.trailing_zeros()))
 }
 
-proof fn reversing_twice(n: Int, bits: Int) {
-  require 0 <= bits <= 52, 0 <= n < 1 << bits
-  claim 0 <= reversed(n, bits) < 1 << bits and reversed(reversed(n, bits), bits) == n
-}
-
-proof fn mirrored_is_reversed(n: Int, bits: Int) {
-  require 0 <= bits <= 52, 0 <= n < 1 << bits
-  claim mirrored(n, bits) == reversed(n, bits)
-}
-
-proof fn mirroring_twice(n: Int, bits: Int) {
-  require 0 <= bits <= 52, 0 <= n < 1 << bits
-  claim 0 <= mirrored(n, bits) < 1 << bits and mirrored(mirrored(n, bits), bits) == n
-
-  // Without these steps, a program that imports the package doesn't always find the proof.
-  reversing_twice(n, bits)
-  mirrored_is_reversed(n, bits)
-  mirrored_is_reversed(reversed(n, bits), bits)
-}
-
 proof fn turns_are_counted(table: Table) {
   require table.is_valid()
-  claim every i in 0..table.size { 0 <= table.turn_of(i) < 1 << table.counter_bits() } by {
-    mirroring_twice(table.model.home(i) / 64, table.counter_bits())
+  claim every i in 0..table.size { 0 <= table.turn_of(i) < 1 << table.spec_turn_bits() } by {
+    mirroring_twice(table.model.home(i) / 64, table.spec_turn_bits())
   }
 }
 
 proof fn turn_is_own(table: Table, block: Int, turn: Int) {
-  require 0 <= block < table.layout.blocks, 0 <= turn < 1 << table.counter_bits()
-  claim (table.block_turn(block) == turn) == (block == mirrored(turn, table.counter_bits()))
+  require 0 <= block < table.layout.blocks, 0 <= turn < 1 << table.spec_turn_bits()
+  claim (table.block_turn(block) == turn) == (block == mirrored(turn, table.spec_turn_bits()))
 
-  mirroring_twice(block, table.counter_bits())
+  mirroring_twice(block, table.spec_turn_bits())
 }
 
 proof fn block_has_turn(table: Table, turn: Int) {
-  require table.is_valid(), 0 <= turn < 1 << table.counter_bits()
+  require table.is_valid(), 0 <= turn < 1 << table.spec_turn_bits()
 
-  spec block = mirrored(turn, table.counter_bits())
+  spec block = mirrored(turn, table.spec_turn_bits())
   claim block >= 0 and (block >= table.layout.blocks or table.block_turn(block) == turn)
   claim every i in 0..table.size {
     table.model.home(i) / 64 < table.layout.blocks
@@ -155,7 +129,7 @@ proof fn block_has_turn(table: Table, turn: Int) {
     turn_is_own(table, table.model.home(i) / 64, turn)
   }
 
-  mirroring_twice(turn, table.counter_bits())
+  mirroring_twice(turn, table.spec_turn_bits())
 }
 
 proof fn block_has_homes(table: Table, block: Int) {
@@ -219,7 +193,7 @@ proof fn finds_next_run(entries: Entries, slot: Int) {
   if model.rank(slot) > index { homes_grow(model, index, model.rank(slot) - 1) }
 }
 
-// The next item is the earliest that's pending, and it's the listing's first only if its slot is.
+// The next item is the earliest that's pending, and it's the origin only if its slot is.
 proof fn next_comes_first(entries: Entries, slot: Int) {
   spec table = entries.table
   spec index = table.model.rank(slot)
@@ -227,16 +201,16 @@ proof fn next_comes_first(entries: Entries, slot: Int) {
   require entries.is_next_slot(slot)
 
   claim 0 <= index < table.size
-    and 0 <= entries.first_index() < table.size
+    and 0 <= entries.origin_index() < table.size
     and entries.is_pending(index)
   claim every i in 0..table.size { not (entries.is_pending(i) and table.comes_before(i, index)) }
-  claim (index == entries.first_index()) == (slot == entries.first_slot)
+  claim (index == entries.origin_index()) == (slot == entries.origin_slot)
 
-  if slot < entries.first_slot { ranks_grow(table.model, slot + 1, entries.first_slot) }
-  if slot > entries.first_slot { ranks_grow(table.model, entries.first_slot + 1, slot) }
+  if slot < entries.origin_slot { ranks_grow(table.model, slot + 1, entries.origin_slot) }
+  if slot > entries.origin_slot { ranks_grow(table.model, entries.origin_slot + 1, slot) }
 }
 
-proof fn cursor_moves_on(ready: Entries, slot: Int, homes: u64, home: Int, is_in_run: Bool) {
+proof fn listing_moves_on(ready: Entries, slot: Int, homes: u64, home: Int, is_in_run: Bool) {
   spec table = ready.table
   spec model = table.model
   spec index = model.rank(slot)
@@ -248,7 +222,7 @@ proof fn cursor_moves_on(ready: Entries, slot: Int, homes: u64, home: Int, is_in
       and not table.cell(slot + 1).is_start
       and table.cell(slot + 1).remainder != 0)
 
-  claim is_cursor(table, ready.counter, homes, home, slot + 1, is_in_run)
+  claim is_listing_place(table, ready.next_turn, homes, home, slot + 1, is_in_run)
   claim home / 64 == ready.home / 64
     and model.rank(slot + 1) == index + 1
     and 0 <= index < table.size
@@ -297,10 +271,10 @@ proof fn gives_one_entry(before: Entries, ready: Entries, after: Entries, slot: 
   value_is_items(items, index)
 }
 
-proof fn starts_at_entry(
+proof fn listing_begins_at_origin(
   table: Table,
   slot: Int,
-  counter: Int,
+  next_turn: Int,
   homes: u64,
   home: Int,
   is_in_run: Bool,
@@ -314,12 +288,13 @@ proof fn starts_at_entry(
     0 <= home < model.slots(),
     is_in_run == not table.cell(slot).is_start
   require homes == table.words[table.homes_at() / 64 + block] & ~mask(home % 64 + Int(is_in_run))
-  require counter == reversed(block, table.counter_bits()) + 1
+  require next_turn == reversed(block, table.spec_turn_bits()) + 1
 
-  claim is_cursor(table, counter, homes, home, slot, is_in_run) and (is_in_run or homes != 0)
-  claim table.turn_of(index) == counter - 1
+  claim is_listing_place(table, next_turn, homes, home, slot, is_in_run)
+    and (is_in_run or homes != 0)
+  claim table.turn_of(index) == next_turn - 1
   claim every i in 0..table.size {
-    (table.turn_of(i) == counter - 1) == (model.home(i) / 64 == block)
+    (table.turn_of(i) == next_turn - 1) == (model.home(i) / 64 == block)
   }
 
   table_slot_facts(table, slot)
@@ -328,9 +303,9 @@ proof fn starts_at_entry(
   no_home_between(model, index)
   prove table.has_homes_above(homes, block, model.home(index - 1))
   prove is_in_run or has_bit(homes, home % 64)
-  mirrored_is_reversed(block, table.counter_bits())
-  mirroring_twice(block, table.counter_bits())
-  block_has_turn(table, counter - 1)
+  mirrored_is_reversed(block, table.spec_turn_bits())
+  mirroring_twice(block, table.spec_turn_bits())
+  block_has_turn(table, next_turn - 1)
 }
 
 proof fn all_are_owed(entries: Entries) {

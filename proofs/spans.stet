@@ -4,69 +4,69 @@
 part of slots
 
 // The turn at which a walk comes to a hash's span, and how far into that span the hash is.
-spec fn span_turn(hash: u64, span_bits: SpanBits) -> Int {
+spec fn span_turn(hash: u64, turn_bits: TurnBits) -> Int {
   opaque
-  mirrored(Int(hash >> (64 - span_bits)), span_bits)
+  mirrored(Int(hash >> (64 - turn_bits)), turn_bits)
 }
 
-spec fn span_offset(hash: u64, span_bits: SpanBits) -> u64 {
+spec fn span_offset(hash: u64, turn_bits: TurnBits) -> u64 {
   opaque
-  hash & mask(64 - span_bits)
+  hash & mask(64 - turn_bits)
 }
 
-// A hash that comes before a cursor's start has its turn after the cursor has wrapped around.
+// A hash that comes before a cursor's origin has its turn after the cursor has wrapped around.
 spec fn Cursor.turn_of(self, hash: u64) -> Int {
-  turn = span_turn(hash, @span_bits)
-  is_before_start =
-    turn < @first_turn or (turn == @first_turn and span_offset(hash, @span_bits) < @first_offset)
-  if is_before_start { turn + (1 << @span_bits) } else { turn }
+  turn = span_turn(hash, @turn_bits)
+  is_before_origin =
+    turn < @origin_turn or (turn == @origin_turn and span_offset(hash, @turn_bits) < @origin_offset)
+  if is_before_origin { turn + (1 << @turn_bits) } else { turn }
 }
 
 // Says that `hash` has this turn just if it's in the span that begins at `first`.
-spec fn has_turn_in_span(hash: u64, turn: Int, span_bits: SpanBits, first: u64) -> Bool {
-  if first <= hash <= first + mask(64 - span_bits) {
-    span_turn(hash, span_bits) == turn and span_offset(hash, span_bits) == hash - first
+spec fn has_turn_in_span(hash: u64, turn: Int, turn_bits: TurnBits, first: u64) -> Bool {
+  if first <= hash <= first + mask(64 - turn_bits) {
+    span_turn(hash, turn_bits) == turn and span_offset(hash, turn_bits) == hash - first
   } else {
-    span_turn(hash, span_bits) != turn
+    span_turn(hash, turn_bits) != turn
   }
 }
 
-proof fn span_is_range(span: u64, span_bits: SpanBits, first: u64, hash: u64) {
-  require span <= mask(span_bits), first == span <<% (64 - span_bits)
-  claim first + mask(64 - span_bits) <= u64.max_value() by bits
-  claim (hash >> (64 - span_bits) == span)
-    == (first <= hash <= first + mask(64 - span_bits)) by bits
-  claim if first <= hash <= first + mask(64 - span_bits) {
-    hash & mask(64 - span_bits) == hash - first
+proof fn span_is_range(span: u64, turn_bits: TurnBits, first: u64, hash: u64) {
+  require span <= mask(turn_bits), first == span <<% (64 - turn_bits)
+  claim first + mask(64 - turn_bits) <= u64.max_value() by bits
+  claim (hash >> (64 - turn_bits) == span)
+    == (first <= hash <= first + mask(64 - turn_bits)) by bits
+  claim if first <= hash <= first + mask(64 - turn_bits) {
+    hash & mask(64 - turn_bits) == hash - first
   } by bits
 }
 
-proof fn hash_has_turn(span_bits: SpanBits, hash: u64) {
-  claim 0 <= span_turn(hash, span_bits) < 1 << span_bits
-  claim mirrored(span_turn(hash, span_bits), span_bits) == Int(hash >> (64 - span_bits))
+proof fn hash_has_turn(turn_bits: TurnBits, hash: u64) {
+  claim 0 <= span_turn(hash, turn_bits) < 1 << turn_bits
+  claim mirrored(span_turn(hash, turn_bits), turn_bits) == Int(hash >> (64 - turn_bits))
 
-  mirroring_twice(Int(hash >> (64 - span_bits)), span_bits)
+  mirroring_twice(Int(hash >> (64 - turn_bits)), turn_bits)
 }
 
-proof fn turn_has_span(turn: Int, span_bits: SpanBits, first: u64) {
-  require 0 <= turn < 1 << span_bits, first == u64(reversed(turn, span_bits)) <<% (64 - span_bits)
+proof fn turn_has_span(turn: Int, turn_bits: TurnBits, first: u64) {
+  require 0 <= turn < 1 << turn_bits, first == u64(reversed(turn, turn_bits)) <<% (64 - turn_bits)
 
-  spec span = u64(reversed(turn, span_bits))
-  claim first + mask(64 - span_bits) <= u64.max_value() by {
-    span_is_range(span, span_bits, first, 0)
+  spec span = u64(reversed(turn, turn_bits))
+  claim first + mask(64 - turn_bits) <= u64.max_value() by {
+    span_is_range(span, turn_bits, first, 0)
   }
 
-  claim every hash: u64 { 0 <= span_turn(hash, span_bits) < 1 << span_bits } by {
-    hash_has_turn(span_bits, hash)
+  claim every hash: u64 { 0 <= span_turn(hash, turn_bits) < 1 << turn_bits } by {
+    hash_has_turn(turn_bits, hash)
   }
 
-  claim every hash: u64 { has_turn_in_span(hash, turn, span_bits, first) } by {
-    span_is_range(span, span_bits, first, hash)
-    hash_has_turn(span_bits, hash)
+  claim every hash: u64 { has_turn_in_span(hash, turn, turn_bits, first) } by {
+    span_is_range(span, turn_bits, first, hash)
+    hash_has_turn(turn_bits, hash)
   }
 
-  mirrored_is_reversed(turn, span_bits)
-  mirroring_twice(turn, span_bits)
+  mirrored_is_reversed(turn, turn_bits)
+  mirroring_twice(turn, turn_bits)
 }
 
 spec fn Table.item_hash(self, index: Int) -> u64 {

@@ -1,8 +1,14 @@
-// Chooses the entry at which a listing or a walk starts.
+// The order that listings and walks share. Each makes one *lap* of a table's entries.
 //
-// Each goes once around a fixed cycle of the hashes. If it always started at the same point, a
-// caller that kept or dropped the first keys would crowd some parts of a table, and take quadratic
-// time.
+// A lap cuts the hashes into equal pieces, which are a listing's blocks or a walk's spans. Each
+// piece has a *turn*, in which its entries come in rising order. If the pieces rose too, a caller
+// that copied the keys to a smaller table would pile them all up at one end, and take quadratic
+// time. So a piece's turn is its number with the bits reversed, which spreads every part of a lap
+// evenly over the hashes.
+//
+// A lap begins at an entry, its *origin*. After the last turn it wraps around, and goes on up to
+// that entry. If the origin were always at the same point, a caller that kept or dropped the first
+// keys would crowd some parts of a table, and again take quadratic time.
 //
 // It's an entry that's chosen, and not a hash, so that each key is as likely as any other to come
 // early. Dropping the first keys then thins out a crowd. After a random hash, the first key would
@@ -10,16 +16,29 @@
 
 part of slots
 
-const start_probes = 16
+pub data Entry { key: u64, value: u64 }
+
+// How wide a turn has to be for each block to have its own.
+inline fn Table.turn_bits(self) -> Int { u64(@layout.blocks - 1).bit_width() }
+
+// Reverses the order of a number's lowest bits. That gives a piece's turn, or a turn's piece.
+inline fn reversed(n: Int, bits: Int) -> Int {
+  proved require n >= 0 and 0 <= bits < 64
+  claim never panics
+
+  Int((u64(n).reverse_bits() >> 1) >> (63 - bits))
+}
+
+const origin_probes = 16
 
 // Returns a slot that has an entry. Different seeds choose as if at random.
-fn Table.choose_slot(self, seed: u64) -> Int {
+fn Table.choose_origin(self, seed: u64) -> Int {
   proved require @is_valid() and @size > 0
   claim 0 <= result < @layout.slots() and @model.is_taken(result)
   claim never panics
 
   var slot = 0
-  for probe in 0..start_probes {
+  for probe in 0..origin_probes {
     invariant 0 <= slot < @layout.slots()
 
     hash = scramble.scramble(seed +% u64(probe), 64)

@@ -1,6 +1,33 @@
-// Why the slot that a listing or a walk starts at has an entry, and why counting finds its home.
+// Why each piece of a lap has its own turn, why the origin's slot has an entry, and why counting
+// finds that entry's home.
 
 part of slots
+
+// This is `reversed`, kept closed so that most proofs needn't look at its bits.
+spec fn mirrored(n: Int, bits: Int) -> Int {
+  opaque
+  if 0 <= bits <= 52 and 0 <= n < 1 << bits { reversed(n, bits) } else { 0 }
+}
+
+proof fn reversing_twice(n: Int, bits: Int) {
+  require 0 <= bits <= 52, 0 <= n < 1 << bits
+  claim 0 <= reversed(n, bits) < 1 << bits and reversed(reversed(n, bits), bits) == n
+}
+
+proof fn mirrored_is_reversed(n: Int, bits: Int) {
+  require 0 <= bits <= 52, 0 <= n < 1 << bits
+  claim mirrored(n, bits) == reversed(n, bits)
+}
+
+proof fn mirroring_twice(n: Int, bits: Int) {
+  require 0 <= bits <= 52, 0 <= n < 1 << bits
+  claim 0 <= mirrored(n, bits) < 1 << bits and mirrored(mirrored(n, bits), bits) == n
+
+  // Without these steps, a program that imports the package doesn't always find the proof.
+  reversing_twice(n, bits)
+  mirrored_is_reversed(n, bits)
+  mirrored_is_reversed(reversed(n, bits), bits)
+}
 
 proof fn has_start_and_home(table: Table) {
   require table.is_valid(), table.size > 0
