@@ -1,4 +1,5 @@
 import random
+import ./test/support/sets { first_keys, keys_below, numbered, ranged, Way }
 
 // A set has no `==`, so this compares every field. A test, unlike a program, may `copy` a set.
 fn ExactSet.is_same_as(self, other: ExactSet) -> Bool {
@@ -62,8 +63,7 @@ test "a full set refuses a new key and is unchanged, but still takes one that it
 }
 
 test "removing a key from a full set makes room for one other" {
-  var set = ExactSet(40, 4, 3000)
-  for key in 0..set.max_keys() { set.insert(u64(key), u64(key % 16)) }
+  var set = numbered(40, 4, 576, 3000)
   expect set.remove(21) == 5 and set.remove(21) is none and not set.has(21)
   expect set.insert(1 << 39)
   expect set.insert(21) fails :full
@@ -75,7 +75,7 @@ test "with enough memory, a set holds every key of its width" {
   expect set.max_keys() == 1 << key_bits
   for key in 0..1 << key_bits { expect not set.has(u64(key)) and set.insert(u64(key)) }
   for key in 0..1 << key_bits { expect set.has(u64(key)) and not set.insert(u64(key)) }
-  expect set.keys().list().sorted() == List.filled_by(1 << key_bits, key => u64(key))
+  expect set.keys().list().sorted() == keys_below(1 << key_bits)
   for key in 0..1 << key_bits { expect set.remove(u64(key)) == 0 and not set.has(u64(key)) }
 }
 
@@ -88,18 +88,6 @@ test "a listing has the original keys and their values" {
   set.remove(0)
   expect set.entries().list().sorted_by(entry => entry.key)
     == [Entry { key: 12_345, value: 3 }, Entry { key: u64.max_value(), value: 2 }]
-}
-
-// Otherwise, copying one set to another would pile the keys up in one part of the second.
-test "the first keys of a listing are spread over all the hashes" {
-  var set = ExactSet(32, 0, 23_000)
-  for key in 0..set.max_keys() { set.insert(u64(key)) }
-  var counts = [0; 4]
-  for key in set.keys().list()[..set.size() / 4] {
-    counts[Int(scramble.scramble(key, 32) >> 30)] += 1
-  }
-
-  expect counts.all(count => count > set.size() / 20)
 }
 
 test "without a limit, a set starts small and keeps every key as it grows" {
@@ -127,8 +115,7 @@ test "reserve makes room at once, or refuses and changes nothing" {
 }
 
 test "a copy starts as its original is, and then each goes its own way" {
-  var original = ExactSet(40, 4, 3000)
-  for key in 0..=575 { original.insert(u64(key), u64(key % 16)) }
+  var original = numbered(40, 4, 576, 3000)
   var second = original.clone()
   expect second.size() == 576 and second.max_keys() == 576 and second.bytes() == 2960
   expect second.entries().list() == original.entries().list()
@@ -144,28 +131,13 @@ test "a copy starts as its original is, and then each goes its own way" {
 }
 
 test "a copy with no limit grows, and its original doesn't" {
-  var original = ExactSet(64)
-  for key in 0..5000 { original.insert(u64(key)) }
+  original = numbered(64, 0, 5000)
   var second = original.clone()
   expect second.bytes() == 54_272
   for key in 5000..100_000 { second.insert(u64(key)) }
   expect second.size() == 100_000 and second.bytes() == 802_816
   expect original.size() == 5000 and original.bytes() == 54_272
 }
-
-// Returns a set of the keys below `count`, each with as many of its low bits as fit for its value.
-fn numbered(
-  key_bits: KeyBits,
-  value_bits: ValueBits,
-  count: Int,
-  max_bytes: Size = Size.largest(),
-) -> ExactSet {
-  var set = ExactSet(key_bits, value_bits, max_bytes)
-  for key in 0..count { set.insert(u64(key), u64(key) & mask(value_bits)) }
-  set
-}
-
-fn keys_below(count: Int) -> List<u64> { List.filled_by(count, key => u64(key)) }
 
 fn sorted_keys(entries: [Entry]) -> List<u64> { entries.map(entry => entry.key).sorted() }
 
@@ -226,8 +198,7 @@ test "a walk gives the keys at both ends of each span of hashes" {
 }
 
 test "two walks keep their places while the table grows a thousandfold" {
-  var set = ExactSet(32, 1)
-  for key in 0..50 { set.insert(u64(key)) }
+  var set = ranged(32, 1, 0, 49)
   var zeros = set.walk(0), given_zeros = List<Entry>()
   var all = set.walk(), given = List<Entry>()
   while zeros.step(set) is some(entry) {
@@ -242,8 +213,7 @@ test "two walks keep their places while the table grows a thousandfold" {
 }
 
 test "a walk doesn't give a key that has been removed" {
-  var set = ExactSet(40, 1), pairs = List<u64>()
-  for key in 0..1000 { set.insert(u64(key)) }
+  var set = ranged(40, 1, 0, 999), pairs = List<u64>()
   var walk = set.walk()
   while walk.step(set) is some(entry) {
     pairs.push(entry.key / 2)
@@ -255,8 +225,7 @@ test "a walk doesn't give a key that has been removed" {
 }
 
 test "a walk goes by the value that a key has at that step" {
-  var set = ExactSet(40, 1), counts = [0; 2]
-  for key in 0..1000 { set.insert(u64(key)) }
+  var set = ranged(40, 1, 0, 999), counts = [0; 2]
   is_for_zero = each(false, true)
   var walk = if is_for_zero { set.walk(0) } else { set.walk() }
   while walk.step(set) is some(entry) {
@@ -293,18 +262,6 @@ test "a copy of a walk goes on from the same place, in a copy of the set or in a
   expect stray.finish(unrelated) is [] | [Entry { key: 3, value: 0 }]
 }
 
-// Otherwise, a caller's changes would pile keys up in one part of a table.
-test "the first keys of a walk are spread over all the hashes" {
-  var set = ExactSet(32, 0, 23_000)
-  for key in 0..set.max_keys() { set.insert(u64(key)) }
-  var counts = [0; 4]
-  for entry in set.walked()[..set.size() / 4] {
-    counts[Int(scramble.scramble(entry.key, 32) >> 30)] += 1
-  }
-
-  expect counts.all(count => count > set.size() / 20)
-}
-
 test "removing by value takes just those keys, and frees their room" {
   var set = numbered(40, 4, 576, 3000), walk = set.walk()
   expect set.remove_by_value(5) == 36 and set.size() == 540 and set.bytes() == 2960
@@ -328,19 +285,6 @@ test "removing by 0 empties a set that has no values" {
   var set = numbered(each(10, 40), 0, 1000)
   expect set.remove_by_value(1) == 0 and set.remove_by_value(0) == 1000
   expect set.size() == 0 and set.keys().count() == 0
-}
-
-// Returns a set of the keys from `first` to `last`, which all have the same value.
-fn ranged(
-  key_bits: KeyBits,
-  value_bits: ValueBits,
-  first: u64,
-  last: u64,
-  value: u64 = 0,
-) -> ExactSet {
-  var set = ExactSet(key_bits, value_bits)
-  for key in first..=last { set.insert(key, value) }
-  set
 }
 
 test "adding a set brings its new keys with their values, and leaves the old values" {
@@ -722,18 +666,6 @@ test "a full table of any size can grow straight to any larger one" {
   }
 }
 
-type Way = by_listing | by_walk
-
-fn ExactSet.first_keys(self, way: Way, count: Int) -> List<u64> {
-  var keys = List<u64>(), listing = @keys(), walk = @walk()
-  for _ in 0..count {
-    key = if way is :by_listing { listing.next() } else { walk.step(self)?.key }
-    keys.push(key else panic("it ended early"))
-  }
-
-  keys
-}
-
 test "the same calls give the same order, and a copy starts with its original's" {
   var sets: List<ExactSet> = [numbered(64, 2, 1000), numbered(64, 2, 1000)]
   for edit set in sets {
@@ -742,17 +674,17 @@ test "the same calls give the same order, and a copy starts with its original's"
 
   sets.push(sets[0].clone())
   way = each(Way.all)
-  order = sets[0].first_keys(way, 900)
+  order = first_keys(sets[0], way, 900)
   expect order.sorted() == keys_below(1000)[100..]
-  for set in sets { expect set.first_keys(way, 900) == order }
+  for set in sets { expect first_keys(set, way, 900) == order }
 }
 
 test "replacing every value leaves the order as it was" {
   var set = numbered(40, 4, 1000)
   way = each(Way.all)
-  order = set.first_keys(way, 1000)
+  order = first_keys(set, way, 1000)
   for key in keys_below(1000) { set.put(key, 9) }
-  expect set.first_keys(way, 1000) == order
+  expect first_keys(set, way, 1000) == order
 }
 
 test "the only key of a large table is given once, wherever it is" {
@@ -764,6 +696,17 @@ test "the only key of a large table is given once, wherever it is" {
     expect set.keys().list() == [key] and sorted_keys(set.walked()) == [key]
     set.remove(key)
   }
+}
+
+// Otherwise, a caller that copied or changed them would pile keys up in one part of a table.
+test "the first keys of a listing or a walk are spread over all the hashes" {
+  set = numbered(32, 0, ExactSet(32, 0, 23_000).max_keys(), 23_000)
+  var counts = [0; 4]
+  for key in first_keys(set, each(Way.all), set.size() / 4) {
+    counts[Int(scramble.scramble(key, 32) >> 30)] += 1
+  }
+
+  expect counts.all(count => count > set.size() / 20)
 }
 
 // So dropping the first keys thins out a crowd, and can't build one up. Each set here differs from
@@ -782,7 +725,7 @@ test "each key is among the first as often as any other, however they're crowded
   for _ in 0..100 * size / count {
     extra = rng.next()
     set.insert(extra)
-    for key in set.first_keys(way, count) {
+    for key in first_keys(set, way, count) {
       if key != extra { times_first.increment(key) }
     }
 
@@ -802,7 +745,7 @@ test "the first keys of many sets are spread evenly, at every scale" {
     var set = ExactSet(40)
     set.reserve(room)
     for key in size * n..size * (n + 1) { set.insert(u64(key)) }
-    hashes.push(scramble.scramble(set.first_keys(way, 1)[0], 40))
+    hashes.push(scramble.scramble(first_keys(set, way, 1)[0], 40))
   }
 
   for shift in 24..=38 by 2 {

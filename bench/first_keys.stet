@@ -3,27 +3,8 @@
 //
 // The two sides of each comparison take short turns, so that a busy machine slows both alike.
 import exactset { ExactSet }
+import ../test/support/sets { first_keys, ranged, Way }
 import ./timing
-
-type Way = by_walk | by_listing
-
-fn first_keys(set: ExactSet, way: Way, count: Int) -> List<u64> {
-  var keys = List<u64>()
-  match way {
-    :by_walk => {
-      var walk = set.walk()
-      while keys.size < count and walk.step(set) is some(entry) { keys.push(entry.key) }
-    }
-    :by_listing => {
-      for key in set.keys() {
-        if keys.size == count { break }
-        keys.push(key)
-      }
-    }
-  }
-
-  keys
-}
 
 // Which of a set's keys to keep or drop.
 type Choice = first(Way, Int) | after_first(Way, Int) | every_other | lowest(Int)
@@ -143,8 +124,7 @@ fn drain(edit set: ExactSet) -> Int {
 }
 
 fn check_drains_quickly() {
-  var set = ExactSet(64, 2)
-  for key in 0..1_000_000 { set.insert(u64(key)) }
+  var set = ranged(64, 2, 0, 999_999)
   if set.bytes() != 12_320_768 { panic("the table has the wrong size") }
   timing.time("drop the first key until none is left", 1_000_000, () => drain(edit set), limit: 10s)
   check_size(set, 0)
