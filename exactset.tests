@@ -1,15 +1,18 @@
 import random
+import ./crowds { Crowd }
 import ./test/support/sets { first_keys, keys_below, numbered, ranged, Way }
 
 // A set has no `==`, so this compares every field. A test, unlike a program, may `copy` a set.
-fn ExactSet.is_same_as(self, other: ExactSet) -> Bool {
+pub fn are_same(set: ExactSet, other: ExactSet) -> Bool {
   ExactSet { table, largest, max_bytes, is_yet_to_move, seed } = other
-  @table == table
-    and @largest == largest
-    and @max_bytes == max_bytes
-    and @is_yet_to_move == is_yet_to_move
-    and @seed == seed
+  set.table == table
+    and set.largest == largest
+    and set.max_bytes == max_bytes
+    and set.is_yet_to_move == is_yet_to_move
+    and set.seed == seed
 }
+
+pub fn layout_of(set: ExactSet) -> Layout { set.table.layout }
 
 test "a key is found with its first value, until put replaces it" {
   var moves = ExactSet(key_bits: 36, value_bits: 5, max_bytes: 4096)
@@ -57,7 +60,7 @@ test "a full set refuses a new key and is unchanged, but still takes one that it
   expect set.insert(1 << 39) fails :full
   expect set.put(1 << 39, 1) fails :full
   expect not set.insert(0)
-  expect set.is_same_as(before)
+  expect are_same(set, before)
   set.put(0, 15)
   expect set.get(0) == 15
 }
@@ -107,7 +110,7 @@ test "reserve makes room at once, or refuses and changes nothing" {
   before = copy set
   expect set.reserve(set.max_keys() + 1) fails :full
   set.reserve(-1)
-  expect set.is_same_as(before)
+  expect are_same(set, before)
   set.reserve(400)
   bytes = set.bytes()
   for key in 0..400 { set.insert(u64(key)) }
@@ -262,6 +265,21 @@ test "a copy of a walk goes on from the same place, in a copy of the set or in a
   expect stray.finish(unrelated) is [] | [Entry { key: 3, value: 0 }]
 }
 
+test "a walk on an unrelated set ends, and gives only what that set has" (
+  first_bits: KeyBits,
+  second_bits: KeyBits,
+  steps: u8,
+  crowd: Crowd,
+  seed: u64,
+) {
+  var first = ExactSet(first_bits), second = ExactSet(second_bits, 2), rng = random.new(seed)
+  for _ in 0..rng.below(500) { first.insert(crowd.key(first_bits, edit rng)) }
+  for n in 0..rng.below(500) { second.insert(crowd.key(second_bits, edit rng), u64(n % 4)) }
+  var walk = first.walk()
+  for _ in 0..steps { _ = walk.step(first) }
+  for entry in walk.finish(second) { expect second.get(entry.key) == entry.value }
+}
+
 test "removing by value takes just those keys, and frees their room" {
   var set = numbered(40, 4, 576, 3000), walk = set.walk()
   expect set.remove_by_value(5) == 36 and set.size() == 540 and set.bytes() == 2960
@@ -315,14 +333,14 @@ test "adding a set is refused for a wide key, or a wide value even if its key is
   var set = ranged(8, 2, 1, 1)
   expect set.insert_all(ranged(64, 8, 256, 256)) fails :key_too_wide
   expect set.insert_all(ranged(64, 8, 1, 1, 4)) fails :value_too_wide
-  expect set.is_same_as(ranged(8, 2, 1, 1))
+  expect are_same(set, ranged(8, 2, 1, 1))
 }
 
 test "a full set takes a set of keys that it has, and no other" {
   var set = numbered(40, 4, 576, 3000)
   expect set.insert_all(ranged(40, 4, 0, 99)) == 0
   expect set.insert_all(ranged(40, 4, 576, 576)) fails :full
-  expect set.is_same_as(numbered(40, 4, 576, 3000))
+  expect are_same(set, numbered(40, 4, 576, 3000))
 }
 
 test "a set that's refused for one key adds none of the others, and doesn't grow the table" {
@@ -336,7 +354,7 @@ test "a set that's refused for one key adds none of the others, and doesn't grow
   other.put(575, 15)
   other.insert(576)
   expect set.insert_all(other) fails :full
-  expect set.is_same_as(before)
+  expect are_same(set, before)
   other.remove(576)
   expect set.insert_all(other) == 566 and set.size() == set.max_keys()
 }
@@ -355,315 +373,6 @@ test "a walk keeps its place when a set is added" {
   expect set.insert_all(ranged(40, 4, 1000, 50_999)) == 50_000
   keys = sorted_keys(first + walk.finish(set))
   expect keys[..50] == keys_below(50) and Set.of(keys).size == keys.size
-}
-
-// The plain version is a Map. Only the number of keys that fit is taken from the real set.
-type Pair { set: ExactSet, model: Map<u64, u64>, max_bytes: Size, max_keys: Int }
-
-fn Pair.new(key_bits: KeyBits, value_bits: ValueBits, max_bytes: Size) -> Pair {
-  set = ExactSet(key_bits, value_bits, max_bytes)
-  Pair { max_keys: set.max_keys(), set, model: Map(), max_bytes }
-}
-
-type Call = insert | put | get | remove
-
-fn Pair.call(edit self, call: Call, key: u64, value: u64) {
-  is_new = not @model.has(key)
-  is_refused = is_new and @model.size == @max_keys
-  bytes_before = @set.bytes()
-  match call {
-    :insert if is_refused => expect @set.insert(key, value) fails :full
-    :put if is_refused => expect @set.put(key, value) fails :full
-    :insert => {
-      expect @set.insert(key, value) == is_new
-      if is_new { @model[key] = value }
-    }
-    :put => {
-      @set.put(key, value)
-      @model[key] = value
-    }
-    :get => @set.prefetch(key)
-    :remove => expect @set.remove(key) == @model.swap_remove(key)
-  }
-
-  expect @set.get(key) == @model.get(key) and @set.has(key) == @model.has(key)
-  expect @set.size() == @model.size and @set.bytes() <= @max_bytes
-  if @set.bytes() != bytes_before { @compare_all() }
-}
-
-fn Pair.remove_by_value(edit self, value: u64) {
-  bytes_before = @set.bytes()
-  expect @set.remove_by_value(value) == @model.count((_, other) => other == value)
-  @model.retain((_, other) => other != value)
-  expect @set.size() == @model.size and @set.bytes() == bytes_before
-  @compare_all()
-}
-
-// Adds a set, and compares that with making its inserts one by one on a copy.
-fn Pair.insert_all(edit self, other: Pair) {
-  var one_by_one = @set.clone(), refusals = List<Refusal>(), joined = @model
-  for key, value in other.model {
-    _ = one_by_one.insert(key, value) catch refusal { refusals.push(refusal) }
-    if not joined.has(key) { joined[key] = value }
-  }
-
-  if refusals.is_empty() {
-    expect @set.insert_all(other.set) == joined.size - @model.size
-    expect @set.bytes() == one_by_one.bytes() and @set.size() == joined.size
-    @model = joined
-  } else {
-    before = copy @set
-    expect @set.insert_all(other.set) fails refusal and refusals.has(refusal)
-    expect @set.is_same_as(before)
-  }
-
-  @compare_all()
-  other.compare_all()
-}
-
-fn Pair.compare_all(self) {
-  for key, value in @model { expect @set.get(key) == value }
-  listed = @set.entries().map(entry => (entry.key, entry.value))
-  expect listed.sorted() == @model.map((key, value) => (key, value)).sorted()
-}
-
-// Random keys seldom make long runs or reach the table's ends, so most of these are chosen by hash.
-type Crowd = anywhere | at_start | at_end | in_middle | in_a_few_places | round_hashes
-
-fn Crowd.key(self, key_bits: KeyBits, edit rng: random.Rng) -> u64 {
-  near = u64(rng.below(1000)) & mask(key_bits)
-  hash = match self {
-    :anywhere => rng.next()
-    :at_start => near
-    :at_end => ~near
-    :in_middle => (mask(key_bits) >> 1) -% 500 +% near
-    :in_a_few_places => (mask(key_bits) / 7) *% u64(rng.below(8)) +% near % 50
-    // These mostly have a remainder of 0, as an empty slot does.
-    :round_hashes => near <<% max(key_bits - 9, 0)
-  }
-
-  scramble.unscramble(hash & mask(key_bits), key_bits)
-}
-
-// Makes random calls on both versions, with keys from two crowds.
-fn exercise(key_bits: KeyBits, value_bits: ValueBits, max_bytes: Size, crowds: [Crowd], seed: u64) {
-  var pair = Pair(key_bits, value_bits, max_bytes), rng = random.new(seed)
-  keys = List.filled_by(2 * pair.max_keys, i => crowds[i % crowds.size].key(key_bits, edit rng))
-  for _ in 0..4 {
-    for _ in 0..pair.max_keys {
-      call = Call.all[rng.below(Call.all.size)]
-      pair.call(call, keys[rng.below(keys.size)], rng.next() & mask(value_bits))
-    }
-
-    pair.compare_all()
-  }
-
-  for key in keys { pair.call(:remove, key, 0) }
-
-  // Nothing is left behind, so it's the same as a set of that size that was never used.
-  var unused = ExactSet(key_bits, value_bits, max_bytes)
-  unused.reserve(pair.set.table.layout.capacity())
-  expect pair.set.is_same_as(unused)
-}
-
-type SpareBytes = Int where 0 <= it <= 1500
-
-test "it agrees with a Map" (
-  key_bits: KeyBits,
-  value_bits: ValueBits,
-  spare: SpareBytes,
-  crowds: [Crowd; 2],
-  seed: u64,
-) {
-  exercise(key_bits, value_bits, 8 * (key_bits + value_bits + 1) + spare, crowds, seed)
-}
-
-test "a copy and its original each agree with a Map of their own" (
-  key_bits: KeyBits,
-  value_bits: ValueBits,
-  spare: SpareBytes,
-  crowd: Crowd,
-  seed: u64,
-) {
-  var pairs: List<Pair> = [Pair(key_bits, value_bits, 8 * (key_bits + value_bits + 1) + spare)]
-  var rng = random.new(seed)
-  keys = List.filled_by(2 * pairs[0].max_keys, _ => crowd.key(key_bits, edit rng))
-  for _ in 0..3 {
-    Pair { set, model, max_bytes, max_keys } = pairs[rng.below(pairs.size)]
-    second = set.clone()
-    expect second.entries().list() == set.entries().list() and second.bytes() == set.bytes()
-    pairs.push(Pair { set: second, model, max_bytes, max_keys })
-    for edit pair in pairs {
-      for _ in 0..rng.below(keys.size) {
-        call = Call.all[rng.below(Call.all.size)]
-        pair.call(call, keys[rng.below(keys.size)], rng.next() & mask(value_bits))
-      }
-    }
-
-    for pair in pairs { pair.compare_all() }
-  }
-}
-
-test "removing by each value in turn empties a full set of crowded keys" {
-  (key_bits, max_bytes) = each((7, 100), (13, 600), (64, 2600))
-  crowd = each(Crowd.all)
-  var pair = Pair(key_bits, 2, max_bytes), rng = random.new(1)
-  for _ in 0..2 * pair.max_keys {
-    pair.call(:insert, crowd.key(key_bits, edit rng), u64(rng.below(4)))
-  }
-
-  for value in 0..4 { pair.remove_by_value(u64(value)) }
-  expect pair.set.size() == 0
-}
-
-test "adding a set agrees with inserting its keys one by one" (
-  key_bits: KeyBits,
-  value_bits: ValueBits,
-  spare: SpareBytes,
-  crowd: Crowd,
-  seed: u64,
-) {
-  var pair = Pair(key_bits, value_bits, 8 * (key_bits + value_bits + 1) + spare)
-  var rng = random.new(seed)
-  keys = List.filled_by(2 * pair.max_keys, _ => crowd.key(key_bits, edit rng))
-  for _ in 0..6 {
-    other_key_bits = (key_bits + rng.below(4) - 1).clamp(1, 64)
-    other_value_bits = (value_bits + rng.below(4) - 1).clamp(0, 64)
-    var other = Pair(other_key_bits, other_value_bits, 100_000)
-    for _ in 0..rng.below(pair.max_keys) {
-      value = rng.next() & mask(min(value_bits, other_value_bits))
-      other.call(:insert, keys[rng.below(keys.size)] & mask(other_key_bits), value)
-    }
-
-    // Sometimes it has one key or one value that may not fit.
-    match rng.below(6) {
-      0 => other.call(:put, mask(other_key_bits), 0)
-      1 => other.call(:put, keys[0] & mask(other_key_bits), mask(other_value_bits))
-      else => {}
-    }
-
-    pair.insert_all(other)
-  }
-}
-
-// A walk, with what the rules say of it. It owes the keys that have matched since it started.
-type Walker { walk: Walk, wanted: u64?, owed: Set<u64>, given: Set<u64>, has_ended: Bool = false }
-
-fn Walker.new(pair: Pair, wanted: u64?) -> Walker {
-  var walker = Walker { walk: pair.set.walk(wanted), wanted, owed: Set(), given: Set() }
-  for key, value in pair.model {
-    if walker.matches(value) { walker.owed.add(key) }
-  }
-
-  walker
-}
-
-fn Walker.matches(self, value: u64?) -> Bool {
-  value is not none and (@wanted is none or @wanted == value)
-}
-
-fn Walker.notice_change(edit self, pair: Pair, key: u64) {
-  if not @matches(pair.model.get(key)) { @owed.swap_remove(key) }
-}
-
-fn Walker.step(edit self, pair: Pair) {
-  if @walk.step(pair.set) is some(entry) {
-    expect pair.model.get(entry.key) == entry.value and @matches(entry.value)
-    expect not @has_ended and not @given.has(entry.key)
-    @given.add(entry.key)
-  } else {
-    expect @given.has_all(@owed)
-    @has_ended = true
-  }
-}
-
-// Starts and steps several walks at once, among random calls.
-fn exercise_walks(take start: Pair, crowds: [Crowd], seed: u64) {
-  var pair = start, walkers = List<Walker>(), rng = random.new(seed)
-  Layout { key_bits, value_bits, .. } = pair.set.largest
-  keys = List.filled_by(2 * pair.max_keys, i => crowds[i % crowds.size].key(key_bits, edit rng))
-  for _ in 0..6 {
-    walkers.push(Walker(pair, if rng.below(2) == 0 { none } else { u64(rng.below(3)) }))
-    for _ in 0..pair.max_keys / 2 {
-      key = keys[rng.below(keys.size)]
-      pair.call(Call.all[rng.below(Call.all.size)], key, u64(rng.below(3)) & mask(value_bits))
-      for edit walker in walkers { walker.notice_change(pair, key) }
-      if rng.below(2) == 0 { walkers[rng.below(walkers.size)].step(pair) }
-    }
-
-    if rng.below(3) == 0 {
-      var other = Pair(key_bits, value_bits, pair.max_bytes)
-      for _ in 0..pair.max_keys / 3 {
-        other.call(:insert, keys[rng.below(keys.size)], u64(rng.below(3)) & mask(value_bits))
-      }
-
-      pair.insert_all(other)
-    }
-
-    if rng.below(3) == 0 {
-      pair.remove_by_value(u64(rng.below(3)))
-      for edit walker in walkers {
-        for key in keys { walker.notice_change(pair, key) }
-      }
-    }
-  }
-
-  for edit walker in walkers {
-    while not walker.has_ended { walker.step(pair) }
-  }
-}
-
-test "walks keep their rules while the set changes" (
-  key_bits: KeyBits,
-  value_bits: ValueBits,
-  spare: SpareBytes,
-  crowds: [Crowd; 2],
-  seed: u64,
-) {
-  exercise_walks(Pair(key_bits, value_bits, 8 * (key_bits + value_bits + 1) + spare), crowds, seed)
-}
-
-test "walks keep their rules on each kind of crowded keys" {
-  (key_bits, value_bits, max_bytes) = each((9, 0, 100), (13, 3, 600), (64, 9, 2600))
-  exercise_walks(Pair(key_bits, value_bits, max_bytes), [each(Crowd.all)], 1)
-}
-
-test "a walk on an unrelated set ends, and gives only what that set has" (
-  first_bits: KeyBits,
-  second_bits: KeyBits,
-  steps: u8,
-  crowd: Crowd,
-  seed: u64,
-) {
-  var first = ExactSet(first_bits), second = ExactSet(second_bits, 2), rng = random.new(seed)
-  for _ in 0..rng.below(500) { first.insert(crowd.key(first_bits, edit rng)) }
-  for n in 0..rng.below(500) { second.insert(crowd.key(second_bits, edit rng), u64(n % 4)) }
-  var walk = first.walk()
-  for _ in 0..steps { _ = walk.step(first) }
-  for entry in walk.finish(second) { expect second.get(entry.key) == entry.value }
-}
-
-test "it agrees with a Map on each kind of crowded keys" {
-  (key_bits, value_bits, max_bytes) = each((9, 0, 100), (13, 3, 600), (64, 9, 2600))
-  exercise(key_bits, value_bits, max_bytes, [each(Crowd.all)], 1)
-}
-
-test "a full table of any size can grow straight to any larger one" {
-  key_bits = each(8, 9, 10, 64)
-  value_bits = each(0, 1, 64)
-  crowd = each(Crowd.all)
-  for (blocks, larger_blocks) in [(1, 2), (1, 3), (2, 3), (2, 4), (4, 5), (1, 16), (4, 15)] {
-    var pair = Pair(key_bits, value_bits, Layout(key_bits, value_bits, larger_blocks).bytes())
-    var rng = random.new(blocks)
-    for _ in 0..64 * blocks * 9 / 10 {
-      pair.call(:insert, crowd.key(key_bits, edit rng), rng.next() & mask(value_bits))
-    }
-
-    pair.set.reserve(pair.max_keys)
-    pair.compare_all()
-    for key in pair.model.keys() { pair.call(:remove, key, 0) }
-    pair.compare_all()
-  }
 }
 
 test "the same calls give the same order, and a copy starts with its original's" {
