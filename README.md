@@ -227,15 +227,15 @@ Only tested:
   huge pages with that data, so the process can rise by about 4 MB more than that limit.
   Without `tasks`, so can the later sets of a program that already holds over 32 MB, if their limits are
   from 10 to 34 MB. That's about 4 MB in all, and not for each set.
-- That a set reaches its limit in a task that may use 1% or 1 MB more. test/in_task.sh tries limits of
+- That a set reaches its limit in a task that may use 1% or 1 MB more. test_programs/optimized/in_task.stet tries limits of
   1,000 bytes to 1 GB.
 - That `bytes()` reports the table's size, and that `max_keys()` is nine slots in ten.
 - That the scramble spreads keys evenly, and that the orders of a listing and a walk are spread over
-  the table, favor no key, and are the same after the same calls. test/first_keys.sh times programs that
+  the table, favor no key, and are the same after the same calls. test_programs/optimized/first_keys.stet times programs that
   keep or drop the first keys.
-- That walks and `remove_by_value` are fast. test/walks.sh times them on large sets.
+- That walks and `remove_by_value` are fast. test_programs/optimized/walks.stet times them on large sets.
 - That `insert_all` ends with the very size of table that its inserts would, takes no other memory and
-  is fast. test/memory.sh measures it, and test/insert_all.sh times it.
+  is fast. test/memory.sh measures it, and test_programs/optimized/insert_all.stet times it.
 - The demo. Its counts and solutions are compared with a plain search's, and test/demo.sh checks its
   answers and its memory at 25 MB.
 

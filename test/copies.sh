@@ -1,14 +1,8 @@
 #!/bin/sh
 # Checks that a user's program doesn't build if it would copy a set without asking, and that one
 # that only moves a set does.
-set -e
-
-package=$PWD
-folder=$(mktemp -d)
-trap 'rm -rf "$folder"' EXIT
-stet new "$folder/user" tool empty > /dev/null
-cd "$folder/user"
-stet add "$package" puzzles/exactset > /dev/null
+. test/support/common.sh
+enter_new_program
 
 # Writes a program whose main has these lines, below the functions in $helpers.
 helpers=

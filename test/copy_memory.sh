@@ -1,15 +1,9 @@
 #!/bin/sh
 # Checks that a copy's real memory stays within its limit, as memory.sh does for a new set.
-set -e
+. test/support/common.sh
+skip_unless_linux
 
-if [ ! -r /proc/self/status ]; then
-  echo "only Linux reports a process's memory this way" > "$SKIP_FILE"
-  exit 0
-fi
-
-folder=$(mktemp -d)
-trap 'rm -rf "$folder"' EXIT
-stet build bench/memory.stet -o "$folder/memory"
+stet build test_programs/memory.stet -o "$folder/memory"
 
 # A copy keeps its limit whichever size of table it starts with, from the smallest to the largest. A
 # list that's rounded up to huge pages would show most at a limit just above a multiple of one.

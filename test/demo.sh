@@ -1,9 +1,7 @@
 #!/bin/sh
 # Runs the built demo at full size, and checks its counts, its solution and its peak memory.
-set -e
+. test/support/common.sh
 
-folder=$(mktemp -d)
-trap 'rm -rf "$folder"' EXIT
 stet build demo/main.stet -o "$folder/demo"
 
 # Checks that the output's moves number $2, and solve the position shown, which has $1 columns.

@@ -1,14 +1,8 @@
 #!/bin/sh
 # Runs and proves the README's examples in a new program, as a user would. That proves some of the
 # package's claims again, without proofs/found/, so it can fail where the package's own proof passes.
-set -e
-
-package=$PWD
-folder=$(mktemp -d)
-trap 'rm -rf "$folder"' EXIT
-stet new "$folder/user" tool empty
-cd "$folder/user"
-stet add "$package" puzzles/exactset
+. test/support/common.sh
+enter_new_program
 
 run_example() {
   awk -v wanted="$1" '/^```/ { is_in = /stet/ && ++count == wanted; next } is_in' \

@@ -1,16 +1,10 @@
 #!/bin/sh
 # Checks that a set's real memory stays within its limit while it grows. Each case needs a process
 # of its own, since the kernel only reports a process's highest use so far.
-set -e
+. test/support/common.sh
+skip_unless_linux
 
-if [ ! -r /proc/self/status ]; then
-  echo "only Linux reports a process's memory this way" > "$SKIP_FILE"
-  exit 0
-fi
-
-folder=$(mktemp -d)
-trap 'rm -rf "$folder"' EXIT
-stet build bench/memory.stet -o "$folder/memory"
+stet build test_programs/memory.stet -o "$folder/memory"
 
 # If a table doesn't set its room aside, the lists that it outgrew add about 1 MB to these.
 for bytes in 1000000 5000000 20000000; do "$folder/memory" $bytes 64 2 insert; done

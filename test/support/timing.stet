@@ -1,5 +1,5 @@
 // Runs `work`, which returns a number of keys, and panics if that's wrong or comes too late.
-pub fn time<E>(name: Str, expected: Int, work: fn() -> Int fails E, limit: Duration = 5s) {
+pub fn check_in_time<E>(name: Str, expected: Int, work: fn() -> Int fails E, limit: Duration = 5s) {
   start = Clock.monotonic()
   count = work()
   elapsed = Clock.monotonic() - start

@@ -3,8 +3,8 @@
 //
 // The two sides of each comparison take short turns, so that a busy machine slows both alike.
 import exactset { ExactSet }
-import ../test/support/sets { first_keys, ranged, Way }
-import ./timing
+import /test/support/sets { first_keys, ranged, Way }
+import /test/support/timing { check_in_time }
 
 // Which of a set's keys to keep or drop.
 type Choice = first(Way, Int) | after_first(Way, Int) | every_other | lowest(Int)
@@ -126,7 +126,7 @@ fn drain(edit set: ExactSet) -> Int {
 fn check_drains_quickly() {
   var set = ranged(64, 2, 0, 999_999)
   if set.bytes() != 12_320_768 { panic("the table has the wrong size") }
-  timing.time("drop the first key until none is left", 1_000_000, () => drain(edit set), limit: 10s)
+  check_in_time("drop each first key", 1_000_000, () => drain(edit set), limit: 10s)
   check_size(set, 0)
   if set.bytes() != 12_320_768 { panic("the table changed its size") }
 }
