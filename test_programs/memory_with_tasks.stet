@@ -4,5 +4,5 @@ import ./memory
 
 fn main() -> u8 {
   if tasks.map([1, 2], n => n + 1) != [2, 3] { panic("the tasks didn't run") }
-  memory.measure()
+  memory.run()
 }
