@@ -110,7 +110,7 @@ pub proof fn order_is_kept(layout: Layout, larger: Layout, a: u64, b: u64) {
   hash_has_key(layout, b)
   if layout.hash_of(a) < layout.hash_of(b) {
     split_keeps_order(larger, layout.hash_of(a), layout.hash_of(b))
-  } else if layout.hash_of(b) < layout.hash_of(a) {}
+  }
 }
 
 proof fn split_keeps_order(layout: Layout, a: u64, b: u64) {

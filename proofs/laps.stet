@@ -78,10 +78,8 @@ proof fn pairing_goes_on(
   spec homes = table.homes_at()
 
   require table.is_valid(), 0 <= slot < last_start, table.is_pairing(slot, last_start, last_home)
-  require start < last_start, bit(table.words, starts + start)
-  require every i in starts + start + 1..starts + last_start { not bit(table.words, i) }
-  require home < last_home, bit(table.words, homes + home)
-  require every i in homes + home + 1..homes + last_home { not bit(table.words, i) }
+  require is_previous_set(table.words, starts + last_start, starts + start)
+  require is_previous_set(table.words, homes + last_home, homes + home)
 
   claim start >= 0 and table.is_pairing(slot, start, home)
 

@@ -145,14 +145,12 @@ proof fn has_start_below(table: Table, end: Int) {
 
 proof fn previous_run_below(table: Table, place: Place, last_start: Int, slot: Int, start: Int) {
   spec model = table.model
-  spec row = table.starts_at()
 
   require table.is_valid(),
     table.is_run_below(place, last_start, slot),
     last_start <= slot,
     model.is_home(slot)
-  require start < last_start, bit(table.words, row + start)
-  require every i in row + start + 1..row + last_start { not bit(table.words, i) }
+  require is_previous_set(table.words, table.starts_at() + last_start, table.starts_at() + start)
 
   claim table.is_run_below(place, start, slot - 1)
 

@@ -324,10 +324,10 @@ proof fn search_goes_on(table: Table, address: Address, place: Place) {
 
   table_slot_facts(table, place.slot)
   slot_facts(table.model, place.slot)
-  if table.layout.has_slot_for_every_key() {} else if next.slot == place.cluster_end {
-    cluster_is_balanced(table, place.cluster_end)
-  } else {
+  if next.slot < place.cluster_end {
     slot_facts(table.model, next.slot)
+  } else if not table.layout.has_slot_for_every_key() {
+    cluster_is_balanced(table, place.cluster_end)
   }
 }
 
@@ -372,6 +372,11 @@ pub proof fn place_has_value(table: Table, key: u64, address: Address, place: Pl
 // Says that `next` is the first set bit at or after `start`.
 spec fn is_next_set(words: [u64], start: Int, next: Int) -> Bool {
   start <= next and bit(words, next) and every i in start..next { not bit(words, i) }
+}
+
+// Says that `previous` is the last set bit before `end`.
+spec fn is_previous_set(words: [u64], end: Int, previous: Int) -> Bool {
+  previous < end and bit(words, previous) and every i in previous + 1..end { not bit(words, i) }
 }
 
 // The first home after one item's is the next run's, and the first start after its slot is too.
