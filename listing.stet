@@ -88,6 +88,10 @@ pub Entries is Iterator {
     @slot = slot + 1
     @is_in_run = @table.continues_run(@slot)
     proof listing_moves_on(ready, slot, @homes, @home, @is_in_run)
+
+    // Without these steps, a program that imports the package doesn't always find the proof.
+    prove before.is_owed(@table.model.rank(slot))
+    prove @stays_within_one_lap()
     proof gives_one_entry(before, ready, self, slot)
     key = @table.layout.key_at(Address { home: @home, remainder: @table.remainder(slot) })
     Entry { key, value: @table.value(slot) }

@@ -252,13 +252,13 @@ proof fn gives_one_entry(before: Entries, ready: Entries, after: Entries, slot: 
     identical(after.table, table),
     ready.is_next_slot(slot),
     0 <= index < items.size
-  require before.is_owed(index)
+  require before.is_owed(index), after.home == table.model.home(index)
   require every i in 0..items.size { after.is_owed(i) == (before.is_owed(i) and i != index) }
 
   spec item = items[index]
-  claim table.layout.can_join(item.address)
-  claim table.layout.key_at(item.address) == item.key
-    and table.cell(slot) == table.model.item_cell(index)
+  spec address = Address { home: after.home, remainder: table.cell(slot).remainder }
+  claim table.layout.can_join(address)
+  claim table.layout.key_at(address) == item.key and table.cell(slot).value == item.value
   claim before.to_come(item.key) == item.value
   claim every key: u64 {
     after.to_come(key) == if key == item.key { none } else { before.to_come(key) }
