@@ -4,23 +4,15 @@
 . test/support/common.sh
 enter_new_program
 
-run_example() {
-  awk -v wanted="$1" '/^```/ { is_in = /stet/ && ++count == wanted; next } is_in' \
-    "$package/README.md" > src/main.stet
-  stet run src/main.stet > "$folder/output"
+# Prints one of the README's blocks, given its language and its number among those.
+readme_block() {
+  awk -v fence='```'"$1" -v wanted="$2" \
+    '/^```/ { is_in = $0 == fence && ++count == wanted; next } is_in' "$package/README.md"
 }
 
-run_example 1
-diff - "$folder/output" <<END
-reached by move 7
-876543210 has 7
-in the copy, it has 9
-new keys from the copy: 1
-full at 288000 keys, in 1000000 bytes
-END
-
-stet prove
-
-run_example 2
-echo "100000 takes 21 moves" | diff - "$folder/output"
-stet prove
+for example in 1 2; do
+  readme_block stet $example > src/main.stet
+  stet run src/main.stet > "$folder/output"
+  readme_block text $example | diff - "$folder/output"
+  stet prove
+done
